@@ -35,6 +35,9 @@ table Operator | symbol: Str | precedence: Int {
   remainder    | "%"         | 6
 }
 
+// This keeps a hostile formula from overflowing the stack. Real ones stay far below it.
+const max_nesting = 1000
+
 const digits = ascii_set("0123456789")
 
 // What gettext uses for a catalog with no Plural-Forms header.
@@ -80,7 +83,7 @@ fn parse_whole(text: Str) -> Expression {
 }
 
 fn parse_choice(edit input: scan.Scanner) -> Expression {
-  max_depth 500
+  max_depth max_nesting
 
   condition = parse_chain(edit input, 1)
   if not input.eat_token("?") { return condition }
@@ -91,6 +94,8 @@ fn parse_choice(edit input: scan.Scanner) -> Expression {
 }
 
 fn parse_chain(edit input: scan.Scanner, lowest_precedence: Int) -> Expression {
+  max_depth max_nesting
+
   first = parse_operand(edit input)
   var steps = List<Step>()
   while eat_operator(edit input, lowest_precedence) is some(operator) {
@@ -111,7 +116,7 @@ fn eat_operator(edit input: scan.Scanner, lowest_precedence: Int) -> Operator? {
 }
 
 fn parse_operand(edit input: scan.Scanner) -> Expression {
-  max_depth 500
+  max_depth max_nesting
 
   if input.eat_token("n") { return :count }
   if input.eat_token("!") { return :negation(parse_operand(edit input)) }
