@@ -1,0 +1,36 @@
+// A translation's text and placeholders, in neither system's syntax.
+
+// Positions start at 1.
+pub type Argument = position(Int) | named(Text)
+
+pub type Style = text | integer(is_grouped: Bool) | decimal(places: Places, is_grouped: Bool)
+
+// ICU's limit.
+pub type Places = Int where 0 <= it <= 999
+
+pub data Placeholder { argument: Argument, style: Style }
+
+// A placeholder, and the text between it and the next.
+pub data Part { placeholder: Placeholder, text: Text }
+
+pub data Wording { start: Text = "", parts: List<Part> = [] }
+
+// A placeholder that's malformed, or that the new system has no equivalent for.
+pub data Unconvertible { written: Text }
+
+pub fn Wording.add_text(edit self, text: Str) {
+  if edit @parts.last() is some(part) { part.text.add(text) } else { @start.add(text) }
+}
+
+pub fn Wording.add_placeholder(edit self, take argument: Argument, style: Style) {
+  @parts.push(Part { placeholder: Placeholder { argument, style }, text: "" })
+}
+
+pub fn Wording.placeholders(self) -> List<Placeholder> { @parts.map(part => part.placeholder) }
+
+pub fn Argument.new_name(self) -> Text {
+  match self {
+    :position(position) => "arg{position}"
+    :named(name) => name
+  }
+}
