@@ -34,3 +34,19 @@ pub fn Argument.new_name(self) -> Text {
     :named(name) => name
   }
 }
+
+pub const name_bytes = ascii_set_where(c => c is 'a'..='z' | 'A'..='Z' | '0'..='9' | '_')
+
+// Returns none for a name that ICU would refuse, or take for a number.
+pub fn Argument.of_name(name: Str) -> Argument? {
+  if (try name.get(0)).is_digit() or not name.bytes.all(byte => name_bytes.has(byte)) {
+    return none
+  }
+
+  :named(name)
+}
+
+// Reads a precision such as ".2".
+pub fn parse_precision(text: Str) -> Places? {
+  Places.of(try (try text.strip_prefix(".")).parse_digits(10))
+}
