@@ -1,0 +1,33 @@
+fn entry(source: Str, flags: Str = "") -> Entry {
+  Entry { line: 1, flags: flags.words().map(flag => "{flag}"), source, forms: ["x"] }
+}
+
+test "a flag decides, whatever the text and the user's choice" {
+  expect of(
+    entry(
+      "a",
+      each("c-format", "fuzzy python-format", "possible-c-format", "c-format objc-format"),
+    ),
+    :plain,
+  ) == :printf
+  expect of(entry("%s", "no-python-format python-brace-format"), :plain) == :brace
+  expect of(entry("%s", "no-c-format"), :printf) == :plain
+}
+
+test "flags that can't be followed are refused" {
+  expect of(entry("%1", "qt-format"), none) fails :unsupported("qt-format")
+  expect of(entry("a", "python-format python-brace-format"), none) fails :conflicting
+}
+
+test "with no flag, the source text decides if it's clear" {
+  expect of(entry(each("%d files", "%(who)s", "%.2f", "100%%")), none) == :printf
+  expect of(entry(each("", "100% sure", "(50%).", `{a,b}`, `{`)), none) == :plain
+  expect of(Entry { ..entry("a file"), source_plural: "%d files" }, none) == :printf
+}
+
+test "an unclear source text needs the user's choice" {
+  source =
+    each("%Y-%m-%d", "%1 files", "%d files, 100% done", `{name}`, `{{ name }}`, `%{name}`, `{0:d}`)
+  expect of(entry(source), none) fails :unclear
+  expect of(entry(source), :plain) == :plain
+}
