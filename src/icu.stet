@@ -37,7 +37,11 @@ pub fn write_plural(selector: Str, plan: Plan, wordings: [Text]) -> Text {
 
 // A printf number has no thousands separators unless it asks for them, while an ICU number does.
 fn write_placeholder(placeholder: Placeholder, place: Place) -> Text {
-  if place is :in_plural(count) and count == placeholder.argument { return "#" }
+  if place is :in_plural(count)
+      and count == placeholder.argument
+      and placeholder.style is not :decimal(_, _) {
+    return "#"
+  }
 
   name = placeholder.argument.new_name()
   match placeholder.style {

@@ -33,6 +33,7 @@ test "each style of placeholder" {
 
 test "only the count becomes #" {
   expect written(:integer(false), :in_plural(Argument.position(2))) == "#"
+  expect written(:decimal(1, true), :in_plural(Argument.position(2))) == `{arg2, number, ::.0}`
   expect written(:text, :in_plural(Argument.position(1))) == `{arg2}`
 }
 

@@ -28,6 +28,14 @@ pub fn Wording.add_placeholder(edit self, take argument: Argument, style: Style)
 
 pub fn Wording.placeholders(self) -> List<Placeholder> { @parts.map(part => part.placeholder) }
 
+// Whether both show the same value as the same type, though perhaps with another precision.
+pub fn Placeholder.agrees_with(self, other: Placeholder) -> Bool {
+  @argument == other.argument
+    and (@style, other.style) is (:text, :text)
+      | (:integer(_), :integer(_))
+      | (:decimal(_, _), :decimal(_, _))
+}
+
 pub fn Argument.new_name(self) -> Text {
   match self {
     :position(position) => "arg{position}"

@@ -1,0 +1,91 @@
+import ./fixtures { russian_header, survey_of }
+import ./formula
+
+fn plain(source: Str, translation: Str, flags: [Text] = []) -> Text {
+  convert_plain(Entry { line: 1, flags, source, forms: [translation] }, Options {})
+}
+
+// `sources` and `forms` are separated by |.
+fn plural(
+  sources: Str,
+  forms: Str,
+  header: Str = formula.default_header,
+  language: Str = "en",
+  options: Options = Options {},
+) -> Text {
+  (source, some(source_plural)) = sources.cut('|') else panic("two sources are needed")
+  entry = Entry { line: 1, source, source_plural, forms: forms.split('|').map(form => "{form}") }
+  convert_plural(entry, source_plural, survey_of(header, language), options)
+}
+
+test "a plain message may reorder or drop the source's placeholders" {
+  expect plain("%s likes %s", "%2$s plaît à %1$s") == `{arg2} plaît à {arg1}`
+  expect plain("Hello %s", "C'est #1") == "C''est #1"
+  expect plain(`Hi {who}`, `{who}!`, ["python-brace-format"]) == `{who}!`
+}
+
+test "a translation can't use a value that the app doesn't pass" {
+  expect plain("%s", "%s %s") fails Unfaithful {
+    reason: `arg2 in "%s %s" matches no placeholder of the source text`,
+  }
+
+  expect plain("%s: %d", "%d: %s") fails Unfaithful { .. }
+  expect plain("%(user)s", "%(usuario)s") fails Unfaithful { .. }
+  expect plural("a file in %s|%d files in %s", "in %s|%d in %s") fails Unfaithful { .. }
+}
+
+test "a placeholder with no equivalent is named" {
+  expect plain("%d", "%02d") fails Unfaithful { reason: `the placeholder "%02d" has no equivalent` }
+}
+
+test "the count's placeholder becomes #" {
+  expect plural("%s: %d file|%s: %d files", "%s: one|%s: #%d")
+    == `{count, plural, one {{arg1}: one} other {{arg1}: '#'#}}`
+  expect plural("a file|%(n)d files", "%(n)d a|%(n)d b") == `{n, plural, one {# a} other {# b}}`
+  expect plural("%(count)s/%(of)d|%(count)s/%(of)d", "%(count)s|b")
+    == `{count, plural, one {#} other {b}}`
+  expect plural("%d more|%d more", "%d a|%d b") == `{count, plural, one {# a} other {# b}}`
+}
+
+test "a number that may not be the count stays an argument" {
+  sources = each(
+    "Error in line %d|Errors in line %d",
+    "%d of %d file|%d of %d files",
+    "%d: %s file|%d: %s files",
+  )
+  expect plural(sources, "%d|b") == `{count, plural, one {{arg1, number, ::group-off}} other {b}}`
+  expect plural("%d file|%d files", "%d|b", options: Options { separate_count: true })
+    == `{count, plural, one {{arg1, number, ::group-off}} other {b}}`
+}
+
+test "an exception keeps the old wording where the rules differ" {
+  expect plural("a|b", "fichier|fichiers", language: "fr")
+    == `{count, plural, =0 {fichiers} one {fichier} other {fichiers}}`
+}
+
+test "too many exceptions are explained by two counts" {
+  expect plural("a|b", "файл|файла|файлов", russian_header) fails Unfaithful {
+    reason: `category other would need 71 exceptions (the limit is 3): count 2 shows "файла", but count 0 shows "файлов"`,
+  }
+}
+
+test "forms that only differ in how a placeholder is spelled are the same wording" {
+  expect plural("%d a|%d b", "%d x|%1$d x|%i x", russian_header, "ja")
+    == `{count, plural, other {# x}}`
+}
+
+test "an unfinished translation is refused" {
+  expect plural("a|b", "x|y", russian_header, "ru") fails Unfaithful {
+    reason: "count 0 uses form 2, which is missing",
+  }
+
+  expect plural("a|b", "x||z", russian_header, "ru") fails Unfaithful {
+    reason: "count 2 uses form 1, which is empty",
+  }
+
+  expect plural("a|b", "|y", "nplurals=2; plural=1") fails Unfaithful { .. }
+}
+
+test "a form that no count uses is ignored" {
+  expect plural("%d a|%d b", each("x|y|", "x|y|%q")) == `{count, plural, one {x} other {y}}`
+}
