@@ -1,0 +1,108 @@
+// Takes one old catalog from its bytes to its converted messages.
+import json
+import ./conversion { Conversion }
+import ./formula
+import ./message { Options }
+import ./po { Catalog }
+import ./rules { RulesFile }
+import ./survey { Limits, Survey, Undecided }
+
+pub data Settings {
+  rules: RulesFile,
+  // Overrides the catalog's Language header.
+  language: Text?,
+  limits: Limits,
+  options: Options,
+}
+
+// There's only a survey if the catalog has plural messages.
+pub data Job { file_name: Text, language: Text, survey: Survey?, conversion: Conversion }
+
+// A mistake that keeps the whole catalog from being converted.
+pub data Failed { reason: Text }
+
+const language_bytes =
+  ascii_set_where(c => c is 'a'..='z' | 'A'..='Z' | '0'..='9' | '_' | '-' | '@' | '.')
+
+pub fn run(file_name: Str, bytes: [u8], settings: Settings) -> Job {
+  catalog = po.parse(bytes) catch e { fail Failed { reason: "line {e.line}: {e.reason}" } }
+  language = language_of(catalog, settings)
+  survey: Survey? = if conversion.needs_survey(catalog.entries) {
+    survey_of(catalog, language, settings)
+  } else {
+    none
+  }
+
+  converted = conversion.convert(catalog.entries, survey, settings.options)
+  Job { file_name, language, survey, conversion: converted }
+}
+
+// The language becomes a file's name, so it has to be a harmless one.
+fn language_of(catalog: Catalog, settings: Settings) -> Text {
+  language: Text = if settings.language is some(given) {
+    given
+  } else {
+    catalog.field("Language")
+      else fail Failed { reason: "there's no Language header; use --language" }
+  }
+
+  starts_with_letter = language.get(0) is some(first) and first.is_letter()
+  if not starts_with_letter or not language.bytes.all(byte => language_bytes.has(byte)) {
+    fail Failed { reason: "{json.quote(language)} isn't a language code" }
+  }
+
+  language
+}
+
+fn survey_of(catalog: Catalog, language: Str, settings: Settings) -> Survey {
+  old_rules = formula.parse(catalog.field("Plural-Forms") else formula.default_header) catch e {
+    fail Failed { reason: "Plural-Forms: {e.reason}" }
+  }
+
+  new_rules = settings.rules.for_language(language)
+    else fail Failed { reason: "the rules file has nothing for {language}" }
+
+  Survey.new(old_rules, new_rules, settings.limits) catch Undecided { count, overlap } {
+    reason = if overlap is some(both) {
+      "the rules for {language} put count {count} in both {both.first.name} and {both.second.name}"
+    } else {
+      "Plural-Forms: at count {count}, the formula divides by zero or goes beyond nplurals"
+    }
+
+    fail Failed { reason }
+  }
+}
+
+// Says how the forms line up with the categories, lists what was left out, and gives the totals.
+pub fn Job.report(self) -> List<Text> {
+  var lines = List<Text>()
+  if @survey is some(survey) { lines.push("{@file_name}: {correspondence(survey)}") }
+  for problem in @conversion.problems {
+    entry = problem.entry
+    kind = if entry.is_draft() { "draft " } else { "" }
+    context = if entry.context is some(text) { " (context {json.quote(text)})" } else { "" }
+    lines.push(
+      "{@file_name}:{entry.line}: left out {kind}{json.quote(entry.source)}{context}: {problem.reason}"
+    )
+  }
+
+  drafts = @conversion.drafts.size.with_noun("draft", "drafts")
+  lines.push(
+    "{@file_name}: {@conversion.approved.size} approved, {drafts}, "
+      + "{@conversion.untranslated} untranslated, {@conversion.problems.size} left out"
+  )
+
+  lines
+}
+
+fn correspondence(survey: Survey) -> Text {
+  var matches = List<Text>()
+  for category in rules.Category.all {
+    forms = survey.groups.keys().filter(pick => pick.category == category).map(pick => pick.form)
+    if not forms.is_empty() {
+      matches.push("{category.name} is form {forms.sorted().map(form => "{form}").join(" or ")}")
+    }
+  }
+
+  "for counts 0 to {survey.limits.max_count}, {matches.join(", ")}"
+}

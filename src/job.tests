@@ -1,0 +1,55 @@
+import ./fixtures { rules_file }
+
+const plural_entry = `msgid "a" msgid_plural "b" msgstr[0] "x" msgstr[1] "y"`
+
+fn job(header: Str, entries: Str = plural_entry, language: Text? = none) -> Job {
+  limits = Limits { max_count: 100, max_exceptions: 1 }
+  settings = Settings { rules: rules.parse_file(rules_file), language, limits, options: Options {} }
+  run("x.po", "msgid \"\" msgstr {json.quote(header)}\n{entries}", settings)
+}
+
+test "the report has the correspondence, the problems and the totals" {
+  entries =
+    plural_entry + "\n#, fuzzy\n" + `msgctxt "c" msgid "%s\n" msgstr "%9s" msgid "d" msgstr ""`
+  expect job("Language: fr_CA", entries).report() == [
+    "x.po: for counts 0 to 100, one is form 0 or 1, other is form 1",
+    `x.po:4: left out draft "%s\n" (context "c"): the placeholder "%9s" has no equivalent`,
+    "x.po: 1 approved, 0 drafts, 1 untranslated, 1 left out",
+  ]
+}
+
+test "the user's language wins over the header's" {
+  expect job(each("", "Language: fr"), language: "en").language == "en"
+}
+
+test "a catalog needs a language that's safe as a file name" {
+  header = each(
+    "",
+    "Language: ",
+    "Language: ../en",
+    "Language: en/x",
+    "Language: .en",
+    "Language: English (UK)",
+  )
+  expect job(header, "") fails Failed { .. }
+}
+
+test "a catalog with no plural messages needs no formula and no rules" {
+  expect job("Language: xx\nPlural-Forms: nplurals=INTEGER;", `msgid "a" msgstr "b"`).report()
+    == ["x.po: 1 approved, 0 drafts, 0 untranslated, 0 left out"]
+}
+
+test "rules that are missing or can't be followed stop the catalog" {
+  expect job("Language: xx") fails Failed { reason: "the rules file has nothing for xx" }
+  expect job("Language: overlapping") fails Failed {
+    reason: "the rules for overlapping put count 3 in both one and few",
+  }
+
+  expect job("Language: en\nPlural-Forms: nplurals=2;") fails Failed {
+    reason: "Plural-Forms: expected plural=",
+  }
+
+  expect job("Language: en\nPlural-Forms: nplurals=2; plural=n;") fails Failed {
+    reason: "Plural-Forms: at count 2, the formula divides by zero or goes beyond nplurals",
+  }
+}
