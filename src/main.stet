@@ -1,47 +1,127 @@
-// program [FILE]
-//
-// Reads the named file, or standard input if there's none, and copies it
-// to standard output.
+// The command: it reads and converts every catalog, and only then writes anything.
 import cli
 import io
+import printf
 import system
+import ./conversion
+import ./job { Job, Settings }
+import ./message
+import ./rules
+import ./survey { Limits }
+import ./syntax { Syntax }
 
-// Reads a file, and writes the result.
-data Options { file: cli.File? }
+// Converts gettext PO catalogs into JSON catalogs of ICU messages, and lists what it leaves out.
+data Options {
+  catalogs: List<cli.File>,
+  rules: cli.File,              // JSON with each language's categories and their CLDR conditions
+  out: cli.File,                // gets LANGUAGE.json and drafts/LANGUAGE.json
+  max_count: Size = 1_000_000,  // check every count from 0 to this
+  max_exceptions: Size = 10,    // the most for one category of one message
+  language: Text?,              // use this in place of the Language header
+  unflagged: Syntax?,           // how to read messages that have no format flag
+  separate_count: Bool,         // never take a placeholder to be the count
+} where not catalogs.is_empty(), "name at least one catalog"
 
-Options is cli.Cli { file as "FILE" }
-
-// The ways that a run can fail. Each one holds the message for the user.
-type Failure = read_failed(Text) | write_failed(Text)
-
-// This keeps the whole input in memory. If it may be large, use the reader's `each_line` instead.
-fn read_input(file: cli.File?) -> List<u8> {
-  reader = if file is some(named) { io.reader(named.path()) } else { io.stdin() }
-  reader.read_all()
+Options is cli.Cli {
+  catalogs as "CATALOG"
+  out as "-o --out FOLDER"
+  language as "--language CODE"
+  unflagged as "--unflagged"
 }
 
-// If you add commands that change saved data, have them all save through one function, and check
-// your rules about that data there (`stet doc PROVE-MORE.change`).
-fn run(options: Options) {
-  input = read_input(options.file) catch e { fail Failure.read_failed("{e}") }
-  io.with_stdout(printer => printer(input)) catch e {
-    fail Failure.write_failed("the output is incomplete: {e.text()}")
+type Failure = bad_input(Text) | write_failed(Text)
+
+fn read_settings(options: Options) -> Settings {
+  source = io.read(options.rules.path()) catch e { fail Failure.bad_input("{e}") }
+  Settings {
+    rules: rules.parse_file(source) catch e {
+      fail Failure.bad_input("{options.rules.text()}: {e.reason}")
+    },
+    language: options.language,
+    limits: Limits { max_count: options.max_count, max_exceptions: options.max_exceptions },
+    options: message.Options {
+      unflagged: options.unflagged,
+      separate_count: options.separate_count,
+    },
   }
 }
 
-// Prints the message on standard error, with any control characters escaped, and returns the code.
-fn report_error(exit_code: u8, message: Str) -> u8 {
-  io.report(exit_code, "program: {system.unquoted_line(message)}")
+fn convert_all(options: Options) -> List<Job> {
+  settings = read_settings(options)
+  var jobs = List<Job>()
+  for file in options.catalogs {
+    bytes = io.read(file.path()) catch e { fail Failure.bad_input("{e}") }
+    next = job.run(file.text(), bytes, settings) catch e {
+      fail Failure.bad_input("{file.text()}: {e.reason}")
+    }
+
+    // Some disks ignore the case of a file's name.
+    if jobs.first_where(done => done.language.equals_no_case_ascii(next.language)) is some(rival) {
+      fail Failure.bad_input(
+        "{rival.file_name} and {next.file_name} are both for {next.language}; give each its own --out"
+      )
+    }
+
+    jobs.push(next)
+  }
+
+  jobs
+}
+
+fn drafts_folder(out: Path) -> Path { "{out}/drafts" }
+
+fn catalog_path(folder: Path, job: Job) -> Path { "{folder}/{job.language}.json" }
+
+fn check_outputs(jobs: [Job], options: Options) {
+  out = options.out.path()
+  if io.is_same_file(out, drafts_folder(out)) {
+    fail Failure.bad_input("the drafts folder leads back to the folder for approved messages")
+  }
+
+  for input in options.catalogs + [options.rules] {
+    for job in jobs {
+      for output in [catalog_path(out, job), catalog_path(drafts_folder(out), job)] {
+        if io.is_same_file(input.path(), output) {
+          fail Failure.bad_input("the output would overwrite {input.text()}")
+        }
+      }
+    }
+  }
+}
+
+// Both files are written even if they're empty, so that nothing from an earlier run is left in
+// them.
+fn save_all(jobs: [Job], options: Options) {
+  out = options.out.path()
+  io.make_folders(drafts_folder(out))
+
+  // A path such as new/.. only leads somewhere once its folders exist.
+  check_outputs(jobs, options)
+  for job in jobs {
+    io.save(catalog_path(out, job), conversion.to_json(job.conversion.approved))
+    io.save(catalog_path(drafts_folder(out), job), conversion.to_json(job.conversion.drafts))
+  }
+}
+
+// Returns whether every translation was carried over.
+fn run(options: Options) -> Bool {
+  jobs = convert_all(options)
+  save_all(jobs, options) catch io.Error(e) { fail Failure.write_failed("{e}") }
+  for job in jobs {
+    for line in job.report() { Console.print(printf.replace_control_chars(line)) }
+  }
+
+  jobs.all(job => job.conversion.problems.is_empty())
 }
 
 fn main() -> u8 {
-  options = cli.read<Options>("program") catch e { return cli.report(e) }
-  run(options) catch failure {
+  options = cli.read<Options>("replural") catch e { return cli.report(e) }
+  is_complete = run(options) catch failure {
     return match failure {
-      :read_failed(message) => report_error(2, message)
-      :write_failed(message) => report_error(3, message)
+      :bad_input(reason) => io.report(2, "replural: {system.unquoted_line(reason)}")
+      :write_failed(reason) => io.report(3, "replural: {system.unquoted_line(reason)}")
     }
   }
 
-  0
+  if is_complete { 0 } else { 1 }
 }

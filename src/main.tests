@@ -1,68 +1,110 @@
-// These tests run the real main on a simulated machine. Add your spec's examples here.
-import server/scenarios { CommandResult, check_concurrent, run_command, start_command }
+// These tests run the real main on a simulated machine.
+import server/scenarios { CommandResult, check_all_or_nothing, read_file, run_command, write_file }
+import ./fixtures { rules_file }
 
-// Runs a test's commands on a machine that starts with these files.
+const french = """
+  msgid "" msgstr "Language: fr\\nPlural-Forms: nplurals=2; plural=n != 1;\\n"
+  msgid "%d file" msgid_plural "%d files" msgstr[0] "%d fichier" msgstr[1] "%d fichiers"
+  #, fuzzy
+  msgid "Today" msgstr "Aujourd'hui"
+  """
+
+const french_message = `{count, plural, =0 {# fichiers} one {# fichier} other {# fichiers}}`
+const japanese = `msgid "" msgstr "Language: ja" msgid "{who}" msgstr "{who}さん"`
+const usual = "--rules rules.json --out out --max-count 100"
+
 fn with_tool(scene: fn()) {
-  scenarios.run(main, autostart: false, files: [("in", "a\nb\n")], scene)
+  files = [("rules.json", rules_file), ("fr.po", french), ("ja.po", japanese)]
+  scenarios.run(main, autostart: false, files: files.map(x => (x.0, x.1.bytes)), scene)
 }
 
-// Commands that may run at the same time on the same files. List every command that writes, and one
-// that reads. The test pauses one command at each of its file operations in turn, and runs the
-// other meanwhile. If two runs never share a file, delete this table and its test.
-table Concurrent | arguments: Str {
-  read           | "in"
+fn only(key: Str, text: Str) -> Text { "\{\n  \"{key}\": \"{text}\"\n}\n" }
+
+fn refusal(reason: Str) -> CommandResult {
+  CommandResult { exit_code: 2, stderr: "replural: {reason}\n" }
 }
 
-test "two commands at once act as if one ran after the other" (
-  first: Concurrent,
-  second: Concurrent,
-) with scenarios {
-  // `busy` lists the messages with which a command refuses to run beside another on purpose.
-  with_tool(() => check_concurrent(first.arguments, second.arguments, busy: ["it's busy"]))
-}
-
-// A test like this one suits a command that writes files. It tries a kill, a power loss and a
-// failing disk at each of the command's file operations, and then runs the command again. `reads`
-// are commands that print the state. Without them, it compares the files.
-//
-//   test "whatever fails, the state is the old one or the new one" with scenarios {
-//     with_tool(() => check_all_or_nothing("append in c", reads: ["show c"]))
-//   }
-
-// The generated input uses only a few words, so that the same word often appears more than once.
-table Word | text: Str {
-  a        | "a"
-  b        | "b"
-  blank    | ""
-}
-
-// Replace this with a model of your spec: work out the answer in a slow and obvious way, and
-// compare the whole output.
-test "matches a simple model" (words: List<Word>, ends_with_newline: Bool) with scenarios {
-  var input = words.map(word => word.text).join("\n")
-  if ends_with_newline { input += "\n" }
-  expected = input  // Compute this from `words`, as the spec describes.
+test "approved messages and drafts go to separate files" with scenarios {
   with_tool(() => {
-    expect run_command("", input: input) == CommandResult { stdout: expected }
+    expect run_command("fr.po {usual}") == CommandResult {
+      stdout: "fr.po: for counts 0 to 100, one is form 0 or 1, other is form 1\n"
+        + "fr.po: 1 approved, 1 draft, 0 untranslated, 0 left out\n",
+    }
+
+    expect read_file("out/fr.json") == only("%d file", french_message)
+    expect read_file("out/drafts/fr.json") == only("Today", "Aujourd''hui")
   })
 }
 
-// Write one line for each case. Keep long output in a file:
-// `const expected: [u8] = embed "../test/a.out"`.
-test "the spec's examples, and each exit code" with scenarios {
+test "a message that has become a draft doesn't stay approved" with scenarios {
   with_tool(() => {
-    expect run_command("in") == CommandResult { stdout: "a\nb\n" }
-    expect run_command("x")
-      == CommandResult { exit_code: 2, stderr: "program: \"x\": no such file or folder\n" }
-    expect run_command("--help").stdout.contains("usage")
+    expect run_command("fr.po {usual}").exit_code == 0
+    write_file("fr.po", french.replace("#, fuzzy", "").replace(`msgid "%d`, "#, fuzzy\nmsgid \"%d"))
+    expect run_command("fr.po {usual}").exit_code == 0
+    expect read_file("out/fr.json") == only("Today", "Aujourd''hui")
+    expect read_file("out/drafts/fr.json") == only("%d file", french_message)
   })
 }
 
-// To choose another code, print with `io.write_stdout`.
-test "a reader that goes away ends the tool with 141" with scenarios {
+test "a message that's left out gives exit code 1, and the rest is written" with scenarios {
   with_tool(() => {
-    process = start_command("in")
-    process.close_output()
-    expect process.wait_for_exit(1m) == 141
+    result = run_command("fr.po {usual} --max-exceptions 0")
+    expect result.exit_code == 1
+    expect result.stdout.lines()[1]
+      == `fr.po:2: left out "%d file": category one would need 1 exception `
+        + `(the limit is 0): count 0 shows "%d fichiers", but count 1 shows "%d fichier"`
+    expect read_file("out/fr.json") == "\{}\n"
+    expect read_file("out/drafts/fr.json") == only("Today", "Aujourd''hui")
+  })
+}
+
+test "the options reach every catalog" with scenarios {
+  with_tool(() => {
+    expect run_command("fr.po ja.po {usual}").exit_code == 1
+    expect run_command("fr.po ja.po {usual} --unflagged brace").exit_code == 0
+    expect read_file("out/ja.json") == only(`{who}`, `{who}さん`)
+
+    expect run_command("fr.po {usual} --language en --separate-count").exit_code == 0
+    number = `{arg1, number, ::group-off}`
+    expect read_file("out/en.json")
+      == only("%d file", "\{count, plural, one \{{number} fichier} other \{{number} fichiers}}")
+  })
+}
+
+test "a mistake in any input changes no output" with scenarios {
+  with_tool(() => {
+    write_file("bad.po", "\nmsgid")
+    expect run_command("fr.po bad.po {usual}")
+      == refusal("bad.po: line 2: expected a quoted string")
+    expect run_command("fr.po x.po {usual}") == refusal(`"x.po": no such file or folder`)
+    expect run_command("fr.po ./fr.po {usual}")
+      == refusal("fr.po and ./fr.po are both for fr; give each its own --out")
+    expect run_command("fr.po --rules fr.po --out out").exit_code == 2
+    expect run_command("fr.po {usual} --max-exceptions -1").exit_code == 2
+    expect run_command(usual).exit_code == 2
+    expect read_file("out/fr.json") is none
+  })
+}
+
+test "an input is never overwritten" with scenarios {
+  with_tool(() => {
+    write_file("fr.json", rules_file)
+    expect run_command("fr.po --rules fr.json --out . --max-count 9")
+      == refusal("the output would overwrite fr.json")
+    expect read_file("fr.json") == rules_file
+  })
+}
+
+test "an output that can't be written gives exit code 3" with scenarios {
+  with_tool(() => {
+    write_file("out", "")
+    expect run_command("fr.po {usual}").exit_code == 3
+  })
+}
+
+test "whatever fails, the approved catalog is the old one or the new one" with scenarios {
+  with_tool(() => {
+    expect run_command("ja.po {usual} --language fr").exit_code == 1
+    check_all_or_nothing("fr.po {usual}", ignored_files: ["out/drafts/fr.json"])
   })
 }

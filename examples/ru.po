@@ -1,0 +1,23 @@
+# This formula has a fourth form for exactly one, which the new categories don't.
+msgid ""
+msgstr ""
+"Language: ru\n"
+"Content-Type: text/plain; charset=UTF-8\n"
+"Plural-Forms: nplurals=4; plural=n==1 ? 3 : n%10==1 && n%100!=11 ? 0 : "
+"n%10>=2 && n%10<=4 && (n%100<10 || n%100>=20) ? 1 : 2;\n"
+
+#, c-format
+msgid "%d file"
+msgid_plural "%d files"
+msgstr[0] "%d файл"
+msgstr[1] "%d файла"
+msgstr[2] "%d файлов"
+msgstr[3] "Один файл"
+
+#, c-format
+msgid "Hello, %s!"
+msgstr "Привет, %s!"
+
+#, fuzzy
+msgid "Save"
+msgstr "Сохранить"
