@@ -41,11 +41,12 @@ pub fn of(entry: Entry, unflagged: Syntax?) -> Syntax {
   if flagged is some(syntax) { return syntax }
   if is_marked_plain { return :plain }
 
-  unflagged else guess([entry.source, entry.source_plural else ""])
+  unflagged else guess(entry)
 }
 
-// Only the source text is looked at, so that every language gets the same answer.
-fn guess(sources: [Text]) -> Syntax {
+// Only the source text can make a message a printf one, since it shows what the app passes.
+fn guess(entry: Entry) -> Syntax {
+  sources: List<Text> = [entry.source, entry.source_plural else ""]
   if sources.any(source => has_percent_placeholder(source)) {
     for source in sources {
       _ = percent_format.parse(source) catch Unconvertible(_) { fail Unknown.unclear }
@@ -57,7 +58,15 @@ fn guess(sources: [Text]) -> Syntax {
   // Many libraries fill in braces, each in its own way, and they're common as plain text too.
   if sources.any(source => has_brace_placeholder(source)) { fail Unknown.unclear }
 
+  // Translators sometimes turn "bytes" into "%u bytes", knowing that the app passes the count.
+  if entry.forms.any(form => is_printf(form)) { fail Unknown.unclear }
+
   :plain
+}
+
+fn is_printf(text: Str) -> Bool {
+  parsed = percent_format.parse(text) catch Unconvertible(_) { return false }
+  not parsed.parts.is_empty()
 }
 
 // A percent sign before a space or at the end of a sentence, as in "100% sure", is only text.

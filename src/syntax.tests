@@ -31,3 +31,11 @@ test "an unclear source text needs the user's choice" {
   expect of(entry(source), none) fails :unclear
   expect of(entry(source), :plain) == :plain
 }
+
+test "a placeholder that's only in the translation isn't taken for text" {
+  expect of(
+    Entry { ..entry("byte"), source_plural: "bytes", forms: ["byte", "%u bytes"] },
+    none,
+  ) fails :unclear
+  expect of(Entry { ..entry("50% off"), forms: ["%50 indirim"] }, none) == :plain
+}
