@@ -1,0 +1,32 @@
+#!/usr/bin/env python3
+"""Converts a catalog far larger than real ones, and checks a range far longer than the default."""
+import json
+import os
+import subprocess
+from pathlib import Path
+
+EXAMPLES = Path(__file__).resolve().parent.parent / "examples"
+MESSAGES = 200_000
+
+
+def convert(catalog, *options):
+    command = [os.environ["PROGRAM"], catalog, "--rules", EXAMPLES / "plurals.json", "--out", "new"]
+    subprocess.run([*command, *options], check=True)
+
+
+with open("large.po", "w", encoding="utf-8") as catalog:
+    catalog.write((EXAMPLES / "ru.po").read_text(encoding="utf-8"))
+    for index in range(MESSAGES):
+        catalog.write(f'\n#, c-format\nmsgid "%d thing {index}"\nmsgid_plural "%d things {index}"\n')
+        catalog.writelines(f'msgstr[{form}] "%d форма {form}"\n' for form in range(4))
+
+convert("large.po", "--max-count", "20000000")
+converted = json.loads(Path("new/ru.json").read_bytes())
+assert len(converted) == MESSAGES + 2
+assert converted[f"%d thing {MESSAGES - 1}"] == (
+    "{count, plural, =1 {# форма 3} one {# форма 0} few {# форма 1} many {# форма 2} other {# форма 2}}"
+)
+
+# With a high enough limit, every count that differs is spelled out.
+convert(EXAMPLES / "fr.po", "--max-exceptions", "89999")
+assert json.loads(Path("new/fr.json").read_bytes())["%d file"].count("=") == 89_999 + 1
