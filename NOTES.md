@@ -7,6 +7,13 @@
   10 in one category of one message. Options change both.
 - **Is a message that can't be carried over still written?** No. It's listed and left out, since a
   nearly right one would break rule 1.
+- **Is the way a number is written part of the wording?** It's taken not to be. `#` shows 1000 as
+  the language writes it, such as "1,000", where `%d` showed "1000". Other numbers stay ungrouped,
+  but ICU chooses their digits and decimal sign, and rounds them its own way.
+- **Which placeholder is the count?** A PO file doesn't say. It's taken to be one named `count`, or
+  else the plural source text's only integer, provided that the singular lacks it, or follows it
+  with other words, or is the very same text with no other placeholder. That guesses wrong for
+  "Line %d has an error" and "Line %d has errors". `--separate-count` turns off both this and `#`.
 
 ## Rules that must always hold
 1. At every whole count in the checked range, a converted message shows the wording it showed before.
@@ -17,3 +24,28 @@
 5. Text stays text and placeholders stay placeholders: an apostrophe, a brace or a `#` in a
    translation is shown as it was, and each placeholder shows the same value.
 6. My input files are never overwritten, and a mistake in one of them changes no output.
+
+## Other rules that a user would notice
+- A message's key is its msgid, unchanged. A context goes before it, joined by U+0004 as in gettext.
+- Untranslated entries are counted and not written. Obsolete entries and comments are dropped. For a
+  catalog of the source language, fill one in with `msgen` and convert that.
+- A fuzzy header doesn't make the messages drafts, as with msgfmt.
+- Each run replaces both files of each language that it converts, even with empty ones, and leaves
+  other files alone. Each file is replaced whole, but a crash can fall between two files.
+- Two catalogs for one language are refused, since they'd share a file.
+- A catalog has to be UTF-8 or ASCII. One that defines a message twice is refused.
+- With no Plural-Forms header, the formula is gettext's default, `n != 1`.
+- A variety such as pt_BR or sr@latin uses its language's rules unless it has its own.
+- If a catalog has translated plural messages, it's a mistake in the input for its rules to be
+  missing, for two conditions to hold at a checked count, or for the formula to divide by zero or go
+  beyond nplurals there.
+- A category takes the wording that most of its counts show, and in a tie, that of the highest count.
+- A category that no checked count has is omitted. But ICU requires `other`, which then takes the
+  commonest wording. Fractions aren't checked, since gettext has none.
+- A form that no checked count uses is dropped. If one that's used is missing or empty, or form 0 is
+  empty, the message is listed.
+- A translation is listed if it uses a placeholder that its source text lacks, or has as another
+  type, or if either text has one with no equivalent.
+- With no format flag, a message is printf if its source text reads as that, and plain if nothing in
+  it looks like a placeholder. Otherwise it's listed. A `no-…-format` flag alone makes it plain.
+- `<` isn't quoted, since it's plain text in ICU. FormatJS needs `ignoreTag` to read it that way.
