@@ -70,6 +70,7 @@ fn quote(text: [u8], is_in_plural: Bool) -> List<u8> {
 
   var quoted = List<u8>(), is_quoting = false
   for at, byte in text {
+    // So far, ICU shows the same text, and agrees on whether a quote is open.
     invariant reading(quoted, is_in_plural).shown == text[..at]
     invariant reading(quoted, is_in_plural).state
       == if is_quoting { State.quoted } else { State.plain }
