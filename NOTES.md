@@ -30,6 +30,8 @@
 - Untranslated entries are counted and not written. Obsolete entries and comments are dropped. For a
   catalog of the source language, fill one in with `msgen` and convert that.
 - A fuzzy header doesn't make the messages drafts, as with msgfmt.
+- An entry is a draft if any of its lines of flags says fuzzy, though some versions of msgfmt only
+  read the last. A catalog is refused if such a line ends in a backslash, since tools disagree on it.
 - Each run replaces both files of each language that it converts, even with empty ones, and leaves
   other files alone. Each file is replaced whole, but a crash can fall between two files.
 - Two catalogs for one language are refused, since they'd share a file.

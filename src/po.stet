@@ -1,5 +1,6 @@
 // Reads the old catalogs, which are gettext PO files.
 import scan
+import ./comments
 
 pub data Catalog { header: Text, entries: List<Entry> }
 
@@ -17,7 +18,6 @@ pub data Invalid { line: Int, reason: Text }
 
 const keyword_letters = ascii_set("abcdefghijklmnopqrstuvwxyz_")
 const digits = ascii_set("0123456789")
-const flag_separators = ascii_set(", \t\r")
 const string_stops = ascii_set("\"\\\n")
 
 // gettext's own key for a message, which joins a context to the source text with U+0004.
@@ -92,19 +92,15 @@ fn parse_entries(text: Str) -> Catalog {
 
 // Skips to the next entry, and returns its flags.
 fn parse_comments(edit input: scan.Scanner) -> List<Text> {
-  var flags = List<Text>()
+  var lines = List<Str>(), starts = List<Size>()
   while input.skip_to_token() == '#' {
-    comment = input.eat_until('\n').trim_prefix("#~").trim_start()
-    if comment.starts_with("msgstr") {
-      flags.clear()  // They belonged to this obsolete entry.
-    } else if comment.first_bytes(2) is "#," | "#=" | "#!" {
-      for flag in comment[2..].split_in(flag_separators) {
-        if not flag.is_empty() { flags.push(flag) }
-      }
-    }
+    starts.push(input.offset())
+    lines.push(input.eat_until('\n'))
   }
 
-  flags
+  comments.flags_in(lines) catch continued {
+    fail input.error_at(starts[continued.index], "a line of flags can't end in a backslash")
+  }
 }
 
 fn parse_entry(edit input: scan.Scanner, line: Int, take flags: List<Text>) -> Entry {

@@ -38,13 +38,31 @@ test "the fuzzy flag is found however it's written" {
     "  #, fuzzy||# note",
     "#~ #, fuzzy",
     "#, fuzzy|# msgstr 'x'",
+    "#, c-format\u{c}fuzzy",
+    "#, fuzzy\u{b}",
+    "#, fuzzy\u{0}x",
+    "#~#~ #, fuzzy",
+    "#~ msgid 'x'|#~ msgstr 'y' #, fuzzy",
+    `#~ msgid 'x'|#~ msgstr 'y'|#~ '#\'' #, fuzzy`,
   )
 
   expect drafts("{comments}|msgid 'a' msgstr 'b'|msgid 'c' msgstr 'd'") == [true, false]
 }
 
+test "a flag is found beside an outdated source text" {
+  expect parse("#|#, fuzzy\n#| msgid \"x\"\nmsgid \"a\" msgstr \"b\"").entries[0].is_draft()
+}
+
 test "a flag belongs to one entry, even a header or an obsolete one" {
-  before = each("#, fuzzy|msgid '' msgstr ''", "#, fuzzy|#~ msgid 'x'|#~ msgstr 'y'", "# fuzzy")
+  before = each(
+    "#, fuzzy|msgid '' msgstr ''",
+    "#, fuzzy|#~ msgid 'x'|#~ msgstr 'y'",
+    "#, fuzzy|#~ msgid 'x' msgstr 'y'",
+    "#~ msgid 'x'|#~ msgstr 'y #, fuzzy '",
+    "# fuzzy",
+    "# #, fuzzy",
+  )
+
   expect drafts("{before}|msgid 'a' msgstr 'b'") == [false]
 }
 
@@ -61,6 +79,8 @@ test "a broken catalog is refused, with the line" {
     "msgid 'c' msgid_plural 'd' msgstr 'e'",
     "msgid 'c' msgid_plural 'd' msgstr[1] 'e'",
     "msgid 'c' #, fuzzy|msgstr 'd'",
+    `#, fuzzy\||msgid 'c' msgstr 'd'`,
+    `#, c-format, \|# fuzzy|msgid 'c' msgstr 'd'`,
     `msgid 'c' msgstr '\q'`,
     `msgid 'c' msgstr '\x100'`,
     `msgid 'c' msgstr '\0'`,
