@@ -48,6 +48,7 @@
   empty, the message is listed.
 - A translation is listed if it uses a placeholder that its source text lacks, or has as another
   type, or if either text has one with no equivalent.
+- A message is listed if two of its values would get one name, as `{0}` and `{arg1}` would.
 - With no format flag, a message is printf if its source text reads as that, and plain if nothing in
   it looks like a placeholder. Otherwise it's listed. A `no-…-format` flag alone makes it plain.
 - `<` isn't quoted, since it's plain text in ICU. FormatJS needs `ignoreTag` to read it that way.

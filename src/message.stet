@@ -18,6 +18,7 @@ pub data Unfaithful { reason: Text }
 pub fn convert_plain(entry: Entry, options: Options) -> Text {
   syntax = syntax_of(entry, options)
   offered = parse(syntax, entry.source).placeholders()
+  check_names(offered)
   convert_form(entry.forms[0], syntax, offered, :alone)
 }
 
@@ -27,6 +28,7 @@ pub fn convert_plural(entry: Entry, source_plural: Str, survey: Survey, options:
   singular = parse(syntax, entry.source)
   plural = parse(syntax, source_plural)
   offered = offered_placeholders(singular, plural)
+  check_names(offered)
   count = if options.separate_count { none } else { count_argument(singular, plural) }
 
   // A form that no checked count uses stays blank, and no plan refers to it.
@@ -57,6 +59,18 @@ fn check_forms(entry: Entry, survey: Survey) {
 
   if entry.forms[0].is_empty() {
     fail Unfaithful { reason: "form 0 is empty, so gettext ignored the whole translation" }
+  }
+}
+
+// A position becomes a name such as arg1, which the source text may have given to another value.
+fn check_names(offered: [Placeholder]) {
+  for placeholder in offered {
+    if placeholder.argument is not :position(_) { continue }
+
+    name = placeholder.argument.new_name()
+    if offered.any(other => other.argument is :named(taken) and taken == name) {
+      fail Unfaithful { reason: "two of its placeholders would both be called {name}" }
+    }
   }
 }
 

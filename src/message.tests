@@ -38,6 +38,26 @@ test "a placeholder with no equivalent is named" {
   expect plain("%d", "%02d") fails Unfaithful { reason: `the placeholder "%02d" has no equivalent` }
 }
 
+test "two values never end up with one name" {
+  clash = "two of its placeholders would both be called arg1"
+  expect plain(`{0} {arg1}`, `{arg1} {0}`, ["python-brace-format"]) fails Unfaithful {
+    reason: clash,
+  }
+
+  expect plural("%(arg1)s file|%d files", "%(arg1)s a|%d b") fails Unfaithful { reason: clash }
+  expect plain(`{1} {arg1}`, `{arg1} {1}`, ["python-brace-format"]) == `{arg1} {arg2}`
+}
+
+test "a message whose syntax is in doubt is refused, with advice" {
+  expect plain("%1", "%1", ["qt-format"]) fails Unfaithful {
+    reason: "qt-format placeholders aren't supported",
+  }
+
+  expect plain("a", "b", ["c-format", "python-brace-format"]) fails Unfaithful {
+    reason: "its format flags contradict each other",
+  }
+}
+
 test "the count's placeholder becomes #" {
   expect plural("%s: %d file|%s: %d files", "%s: one|%s: #%d")
     == `{count, plural, one {{arg1}: one} other {{arg1}: '#'#}}`
