@@ -10,10 +10,15 @@
 - **Is the way a number is written part of the wording?** It's taken not to be. `#` shows 1000 as
   the language writes it, such as "1,000", where `%d` showed "1000". Other numbers stay ungrouped,
   but ICU chooses their digits and decimal sign, and rounds them its own way.
+- **Can the app pass text for each plain placeholder?** It has to. `%s` and `{year}` take any value,
+  a catalog doesn't say which, and no ICU placeholder shows both text and numbers unchanged: given
+  the number 2027, `{year}` shows "2.027" in German. Where the value must be a number, because it's
+  the count or the source text also shows it as an integer, it's written as an ungrouped one.
 - **Which placeholder is the count?** A PO file doesn't say. It's taken to be one named `count`, or
   else the plural source text's only integer, provided that the singular lacks it, or follows it
   with other words, or is the very same text with no other placeholder. That guesses wrong for
-  "Line %d has an error" and "Line %d has errors". `--separate-count` turns off both this and `#`.
+  "Line %d has an error" and "Line %d has errors". `--separate-count` turns off both this and `#`,
+  though a placeholder named `count` still shows the count, since the app passes that by this name.
 
 ## Rules that must always hold
 1. At every whole count in the checked range, a converted message shows the wording it showed before.
@@ -47,7 +52,7 @@
 - A form that no checked count uses is dropped. If one that's used is missing or empty, or form 0 is
   empty, the message is listed.
 - A translation is listed if it uses a placeholder that its source text lacks, or has as another
-  type, or if either text has one with no equivalent.
+  type, or if either text has one with no equivalent. Showing a decimal as text has none.
 - A message is listed if two of its values would get one name, as `{0}` and `{arg1}` would.
 - With no format flag, a message is printf if its source text reads as that, and plain if nothing in
   it looks like a placeholder. Otherwise it's listed. A `no-…-format` flag alone makes it plain.

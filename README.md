@@ -49,12 +49,13 @@ It reads c, objc, php, javascript, python and python-brace formats.
 | `%s`, `%2$s`, `%(who)s` | `{arg1}`, `{arg2}`, `{who}` |
 | `{}`, `{1}`, `{who}` | `{arg1}`, `{arg2}`, `{who}` |
 | `%d` that shows the count | `#` |
-| any other `%d` | `{arg1, number, ::group-off}` |
+| any other `%d`, or a `%s` of the same value | `{arg1, number, ::group-off}` |
 | `%.2f` | `{arg1, number, ::.00 group-off}` |
 | `%5d`, `%x`, `%.3s`, `{a.b}` and the like | none, so the message is listed |
 
 The app passes a plural message's count as `count`, or by its old name if a named placeholder
-became `#`.
+became `#`. **It has to pass text for each plain placeholder,** such as `{year}`, as the old
+formatting would have shown it. Given the number 2027, ICU would show "2,027".
 
 ## What's proved, and what's tested
 Proved:

@@ -1,6 +1,6 @@
 // Converts one translated entry into an ICU message, or says why that can't be done faithfully.
 import json
-import ./icu { Place }
+import ./icu
 import ./plan { TooManyExceptions }
 import ./po { Entry }
 import ./survey { Survey, pick_for }
@@ -19,7 +19,7 @@ pub fn convert_plain(entry: Entry, options: Options) -> Text {
   syntax = syntax_of(entry, options)
   offered = parse(syntax, entry.source).placeholders()
   check_names(offered)
-  convert_form(entry.forms[0], syntax, offered, :alone)
+  icu.write(read_form(entry.forms[0], syntax, offered, integers_in(offered)), :alone)
 }
 
 pub fn convert_plural(entry: Entry, source_plural: Str, survey: Survey, options: Options) -> Text {
@@ -30,18 +30,21 @@ pub fn convert_plural(entry: Entry, source_plural: Str, survey: Survey, options:
   offered = offered_placeholders(singular, plural)
   check_names(offered)
   count = if options.separate_count { none } else { count_argument(singular, plural) }
+  selector: Text = if count is some(:named(name)) { name } else { count_name }
+  integers = integers_in(offered) + [Argument.named(selector)]
 
   // A form that no checked count uses stays blank, and no plan refers to it.
   var wordings: List<Text> = List.filled(entry.forms.size, "")
   for pick, _ in survey.groups {
-    wordings[pick.form] = convert_form(entry.forms[pick.form], syntax, offered, :in_plural(count))
+    wording = read_form(entry.forms[pick.form], syntax, offered, integers)
+    wordings[pick.form] = icu.write(wording, :in_plural(count))
   }
 
   matched = plan.make(survey, wordings) catch problem {
     fail Unfaithful { reason: explain(problem, entry, survey) }
   }
 
-  icu.write_plural(if count is some(:named(name)) { name } else { count_name }, matched, wordings)
+  icu.write_plural(selector, matched, wordings)
 }
 
 const count_name = "count"
@@ -94,7 +97,8 @@ fn parse(syntax: Syntax, text: Str) -> Wording {
 }
 
 // `offered` has the source text's placeholders, whose values are all that the app passes.
-fn convert_form(form: Str, syntax: Syntax, offered: [Placeholder], place: Place) -> Text {
+// It has to pass `integers` as numbers.
+fn read_form(form: Str, syntax: Syntax, offered: [Placeholder], integers: [Argument]) -> Wording {
   wording = parse(syntax, form)
   for used in wording.placeholders() {
     if not offered.any(placeholder => placeholder.agrees_with(used)) {
@@ -102,9 +106,29 @@ fn convert_form(form: Str, syntax: Syntax, offered: [Placeholder], place: Place)
         reason: "{used.argument.new_name()} in {json.quote(form)} matches no placeholder of the source text",
       }
     }
+
+    if used.style is :text
+        and not integers.has(used.argument)
+        and is_decimal(used.argument, offered) {
+      fail Unfaithful {
+        reason: "{used.argument.new_name()} in {json.quote(form)} shows a decimal as text, which has no equivalent",
+      }
+    }
   }
 
-  icu.write(wording, place)
+  wording.with_integers(integers)
+}
+
+fn integers_in(offered: [Placeholder]) -> List<Argument> {
+  offered
+    .filter(placeholder => placeholder.style is :integer(_))
+    .map(placeholder => placeholder.argument)
+}
+
+fn is_decimal(argument: Argument, offered: [Placeholder]) -> Bool {
+  offered.any(
+    placeholder => placeholder.argument == argument and placeholder.style is :decimal(_, _)
+  )
 }
 
 // A singular such as "One file in %s" may number its placeholders differently, so the plural's win.

@@ -78,6 +78,25 @@ test "a number that may not be the count stays an argument" {
     == `{count, plural, one {{arg1, number, ::group-off}} other {b}}`
 }
 
+test "a value that the app has to pass as a number stays ungrouped where it was shown as text" {
+  expect plain("%(year)s %(year)d", "%(year)s") == `{year, number, ::group-off}`
+
+  count = `{count, plural, one {{count, number, ::group-off}} other {b}}`
+  expect plural("%(count)s file|files", "%(count)s|b") == count
+  expect plural("%(count)s a|%(count)s b", "%(count)s|b", options: Options { separate_count: true })
+    == count
+
+  // Outside a plural message, `count` is a name like any other.
+  expect plain("%(count)s", "%(count)s") == `{count}`
+}
+
+test "a decimal that's shown as text is refused, since ICU would round it" {
+  expect plain("%(x)s %(x).1f", "%(x).1f") == `{x, number, ::.0 group-off}`
+  expect plain("%(x)s %(x).1f", "%(x)s") fails Unfaithful {
+    reason: `x in "%(x)s" shows a decimal as text, which has no equivalent`,
+  }
+}
+
 test "an exception keeps the old wording where the rules differ" {
   expect plural("a|b", "fichier|fichiers", language: "fr")
     == `{count, plural, =0 {fichiers} one {fichier} other {fichiers}}`

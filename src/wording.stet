@@ -28,6 +28,18 @@ pub fn Wording.add_placeholder(edit self, take argument: Argument, style: Style)
 
 pub fn Wording.placeholders(self) -> List<Placeholder> { @parts.map(part => part.placeholder) }
 
+// %s shows 2027 as it is, but ICU's plain placeholder shows "2,027" if it's given a number. So one
+// whose value is known to be an integer has to say so.
+pub fn Wording.with_integers(take self, integers: [Argument]) -> Wording {
+  for edit part in @parts {
+    if part.placeholder.style is :text and integers.has(part.placeholder.argument) {
+      part.placeholder.style = :integer(false)
+    }
+  }
+
+  self
+}
+
 // Whether both show the same value as the same type, though perhaps with another precision.
 pub fn Placeholder.agrees_with(self, other: Placeholder) -> Bool {
   @argument == other.argument
