@@ -1,5 +1,6 @@
 #!/usr/bin/env python3
 """Compares what gettext shows for generated catalogs with what ICU shows once they're converted."""
+import ctypes
 import gettext
 import json
 import os
@@ -8,10 +9,11 @@ import re
 import shutil
 import subprocess
 import sys
+from dataclasses import dataclass
 from pathlib import Path
 
 HERE = Path(__file__).resolve().parent
-RULES = HERE.parent / "examples" / "plurals.json"
+RULES = {**json.loads((HERE.parent / "examples" / "plurals.json").read_bytes()), "de": {"one": "i = 1 and v = 0"}}
 COUNTS = [*range(125), 211, 999, 1000, 1001, 20_002, 100_000]
 FORMULAS = [
     (1, "0"),
@@ -23,21 +25,115 @@ FORMULAS = [
     (6, "n==0 ? 0 : n==1 ? 1 : n==2 ? 2 : n%100>=3 && n%100<=10 ? 3 : n%100>=11 ? 4 : 5"),
 ]
 TEXT = ["'", "''", "{", "}", "#", "%", "|", "<b>", '"', "\\", "line\n", " ", "é", "😀", "word"]
-VALUES = {"who": "O'{#}", "port": 8080, "size": 1234.5}
+WHO, YEAR, PORT, SIZE = "O'{#}", 2027, 8080, 1234.5
+COUNT = object()  # Stands for the count among a message's values.
 
 
 class Percent:
     flag = "python-format"
-    placeholders = ["%(count)d", "%(who)s", "%(port)d", "%(size).2f"]
     escape = staticmethod(lambda text: text.replace("%", "%%"))
-    fill = staticmethod(lambda text, values: text % values)
+    fill = staticmethod(lambda text, positional, named: text % named)
 
 
 class Brace:
     flag = "python-brace-format"
-    placeholders = ["{count:d}", "{who}", "{port:d}", "{size:.2f}"]
     escape = staticmethod(lambda text: text.replace("{", "{{").replace("}", "}}"))
-    fill = staticmethod(lambda text, values: text.format(**values))
+    fill = staticmethod(lambda text, positional, named: text.format(*positional, **named))
+
+
+class C(Percent):
+    flag = "c-format"
+
+    @staticmethod
+    def fill(text, positional, named):
+        types = {str: str.encode, int: ctypes.c_int, float: ctypes.c_double}
+        shown = ctypes.create_string_buffer(1000)
+        values = [types[type(value)](value) for value in positional]
+        LIBC.snprintf(shown, len(shown), text.encode(), *values)
+        return shown.value.decode()
+
+
+class Unflagged(C):
+    flag = "no-wrap"
+
+
+LIBC = ctypes.CDLL(None)
+LIBC.snprintf.argtypes = [ctypes.c_char_p, ctypes.c_size_t, ctypes.c_char_p]
+
+
+@dataclass
+class Call:
+    """One call in the app: its source texts, what a translation may use, and the values that it passes."""
+    syntax: type
+    singular: str
+    plural: str
+    placeholders: list
+    values: dict  # These are under their new names.
+    as_text: tuple = ()  # These numbers only have plain placeholders, so the new app passes them as text.
+    becomes_hash: str = None
+    is_in_order: bool = False  # The placeholders aren't numbered, so they can't be moved.
+
+    def values_at(self, count):
+        return {name: count if value is COUNT else value for name, value in self.values.items()}
+
+    def show_old(self, form, count):
+        values = self.values_at(count)
+        return self.syntax.fill(form, [values[name] for name in values if name.startswith("arg")], values)
+
+    def new_values(self, count, has_hash):
+        """Follows README.md, and passes nothing more than it asks for."""
+        values = {name: str(value) if name in self.as_text else value for name, value in self.values_at(count).items()}
+        if has_hash and not self.becomes_hash.startswith("arg"):
+            return values
+        if has_hash:
+            del values[self.becomes_hash]
+        return {**values, "count": count}
+
+
+def named_call(syntax, placeholders):
+    source = " ".join(placeholders)
+    values = {"count": COUNT, "who": WHO, "year": YEAR, "port": PORT, "size": SIZE}
+    return Call(syntax, source, source, placeholders, values, as_text=("year",), becomes_hash="count")
+
+
+CALLS = [
+    named_call(Percent, ["%(count)d", "%(count)s", "%(who)s", "%(year)s", "%(port)d", "%(port)s", "%(size).2f"]),
+    named_call(Brace, ["{count:d}", "{count}", "{who}", "{year}", "{port:d}", "{port}", "{size:.2f}"]),
+    named_call(Percent, ["%(count)s", "%(who)s"]),
+    # The count has to be inferred.
+    Call(Percent, "a file of %(who)s", "%(n)d files of %(who)s", ["%(n)d", "%(who)s"],
+         {"n": COUNT, "who": WHO}, becomes_hash="n"),
+    Call(Brace, "{}: {:d} file", "{}: {:d} files", ["{0}", "{1:d}"],
+         {"arg1": YEAR, "arg2": COUNT}, as_text=("arg1",), becomes_hash="arg2"),
+    Call(C, "%s: %d file, %.2f MB", "%s: %d files, %.2f MB", ["%1$s", "%2$d", "%2$u", "%3$.2f"],
+         {"arg1": WHO, "arg2": COUNT, "arg3": SIZE}, becomes_hash="arg2"),
+    Call(C, "%2$s: %1$d file", "%2$s: %1$d files", ["%d", "%s"],
+         {"arg1": COUNT, "arg2": WHO}, becomes_hash="arg1", is_in_order=True),
+    Call(Unflagged, "%d more", "%d more", ["%i"], {"arg1": COUNT}, becomes_hash="arg1", is_in_order=True),
+    # None of these numbers may be taken for the count.
+    Call(C, "Error in line %d", "Errors in line %d", ["%1$d"], {"arg1": PORT}),
+    Call(C, "Port %d: %d user", "Port %d: %d users", ["%1$d", "%2$d"], {"arg1": PORT, "arg2": COUNT}),
+    Call(Brace, "{0} has a file", "{0} has {1} files", ["{0}"], {"arg1": YEAR, "arg2": COUNT}, as_text=("arg1", "arg2")),
+]
+
+
+@dataclass
+class Message:
+    call: Call
+    context: str
+    source: str
+    is_plural: bool
+
+    @property
+    def key(self):
+        return self.source if self.context is None else f"{self.context}\x04{self.source}"
+
+    def look_up(self, catalog, count):
+        if self.context is None:
+            return catalog.ngettext(self.source, "", count) if self.is_plural else catalog.gettext(self.source)
+        if self.is_plural:
+            return catalog.npgettext(self.context, self.source, "", count)
+        return catalog.pgettext(self.context, self.source)
 
 
 def build_formatter():
@@ -62,27 +158,33 @@ def quoted(text):
     return json.dumps(text, ensure_ascii=False)
 
 
-def random_form(syntax):
-    pieces = [syntax.escape(text) for text in TEXT] + syntax.placeholders
-    return "".join(random.choices(pieces, k=random.randint(1, 7))) + "."
+def random_form(call):
+    texts = [call.syntax.escape(text) for text in TEXT]
+    if call.is_in_order:
+        used = call.placeholders[:random.randint(0, len(call.placeholders))]
+        return "".join("".join(random.choices(texts, k=random.randint(0, 2))) + end for end in [*used, "."])
+    pieces = random.choices(texts + call.placeholders * 2, k=random.randint(1, 7))
+    return "".join(pieces) + "."
 
 
 def write_catalog(language, form_count, formula):
-    """Returns each message's source text, its syntax, and whether it's plural."""
     header = (f"Language: {language}\nContent-Type: text/plain; charset=UTF-8\n"
               f"Plural-Forms: nplurals={form_count}; plural={formula};\n")
     lines, messages = [f'msgid ""\nmsgstr {quoted(header)}'], []
-    for index in range(16):
-        syntax, is_plural = random.choice([Percent, Brace]), index % 4 != 0
-        source = f"{index} " + " ".join(syntax.placeholders)
-        lines += [f"#, {syntax.flag}" + (", fuzzy" if index % 5 == 0 else ""), f"msgid {quoted(source)}"]
-        if is_plural:
-            wordings = [random_form(syntax) for _ in range(random.randint(1, 2 * form_count))]
-            lines.append(f"msgid_plural {quoted(source)}")
-            lines += [f"msgstr[{form}] {quoted(random.choice(wordings))}" for form in range(form_count)]
-        else:
-            lines.append(f"msgstr {quoted(random_form(syntax))}")
-        messages.append((source, syntax, is_plural))
+    # The entries for one call share a source text, so only their contexts tell them apart.
+    for index, call in enumerate(CALLS):
+        for context in [None, "", "menu"]:
+            is_plural = random.random() < 0.75
+            source = f"{index} {call.singular if is_plural else call.plural}"
+            lines.append(f"#, {call.syntax.flag}" + (", fuzzy" if random.random() < 0.2 else ""))
+            lines += [f"msgctxt {quoted(context)}"] * (context is not None) + [f"msgid {quoted(source)}"]
+            if is_plural:
+                wordings = [random_form(call) for _ in range(random.randint(1, 2 * form_count))]
+                lines.append(f"msgid_plural {quoted(f'{index} {call.plural}')}")
+                lines += [f"msgstr[{form}] {quoted(random.choice(wordings))}" for form in range(form_count)]
+            else:
+                lines.append(f"msgstr {quoted(random_form(call))}")
+            messages.append(Message(call, context, source, is_plural))
     Path("old.po").write_text("\n".join(lines) + "\n", encoding="utf-8")
     return messages
 
@@ -96,26 +198,27 @@ def load_with_gettext(*options):
 def compare(language, form_count, formula, separates_count):
     """Returns how many messages were converted, and how many were listed."""
     messages = write_catalog(language, form_count, formula)
-    command = [os.environ["PROGRAM"], "old.po", "--rules", RULES, "--out", "new", "--max-count", "100000"]
+    command = [os.environ["PROGRAM"], "old.po", "--rules", "rules.json", "--out", "new", "--max-count", "100000"]
     run = subprocess.run(command + ["--separate-count"] * separates_count, stdout=subprocess.PIPE)
     approved = json.loads(Path(f"new/{language}.json").read_bytes())
     drafts = json.loads(Path(f"new/drafts/{language}.json").read_bytes())
-    listed = re.findall(r'left out (?:draft )?"(.*?)": category \w+ would need', run.stdout.decode())
-    assert sorted([*approved, *drafts, *listed]) == sorted(source for source, _, _ in messages)
+    left_out = r'left out (?:draft )?"(.*?)"(?: \(context "(.*?)"\))?: category \w+ would need'
+    listed = [Message(None, found[2], found[1], True).key for found in re.finditer(left_out, run.stdout.decode())]
+    assert sorted([*approved, *drafts, *listed]) == sorted(message.key for message in messages)
     assert run.returncode == (1 if listed else 0)
 
     shipped, old = load_with_gettext(), load_with_gettext("--use-fuzzy")
     requests, expected = [], []
-    for source, syntax, is_plural in messages:
-        if source in listed:
+    for message in messages:
+        if message.key in listed:
             continue
-        assert (source in approved) == (shipped.gettext(source) != source), source
+        assert (message.key in approved) == (message.look_up(shipped, 1) != message.source), message
+        call, converted = message.call, approved.get(message.key) or drafts[message.key]
+        has_hash = message.is_plural and call.becomes_hash is not None and not separates_count
         # A # has thousands separators, which the old number didn't.
-        for count in [n for n in COUNTS if separates_count or n < 1000] if is_plural else [5]:
-            values = {**VALUES, "count": count}
-            form = old.ngettext(source, source, count) if is_plural else old.gettext(source)
-            requests.append(({**approved, **drafts}[source], values))
-            expected.append(syntax.fill(form, values))
+        for count in [n for n in COUNTS if not has_hash or n < 1000] if message.is_plural else [5]:
+            requests.append((converted, call.new_values(count, has_hash)))
+            expected.append(call.show_old(message.look_up(old, count), count))
 
     for request, before, after in zip(requests, expected, format_with_icu(language, requests), strict=True):
         # The decimal sign follows the language.
@@ -124,10 +227,15 @@ def compare(language, form_count, formula, separates_count):
 
 
 build_formatter()
+Path("rules.json").write_text(json.dumps(RULES))
+
+# This is why README.md tells the app to pass text for a plain placeholder.
+assert format_with_icu("de", [("{year}", {"year": YEAR}), ("{year}", {"year": str(YEAR)})]) == ["2.027", "2027"]
+
 random.seed(1)
 totals = [
     compare(language, *formula, separates_count)
-    for language in json.loads(RULES.read_bytes())
+    for language in RULES
     for formula in FORMULAS
     for separates_count in [False, True]
 ]
