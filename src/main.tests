@@ -1,6 +1,9 @@
 // These tests run the real main on a simulated machine.
+import json
 import server/scenarios { CommandResult, check_all_or_nothing, read_file, run_command, write_file }
+import ./drawn { Entries, Row, Small }
 import ./fixtures { rules_file }
+import ./icu_reader
 
 const french = """
   msgid "" msgstr "Language: fr\\nPlural-Forms: nplurals=2; plural=n != 1;\\n"
@@ -106,5 +109,67 @@ test "whatever fails, the approved catalog is the old one or the new one" with s
   with_tool(() => {
     expect run_command("ja.po {usual} --language fr").exit_code == 1
     check_all_or_nothing("fr.po {usual}", ignored_files: ["out/drafts/fr.json"])
+  })
+}
+
+fn saved(path: Str) -> Map<Text, Text> {
+  json.try_decode<Map<Text, Text>>(read_file(path) else "") else panic("{path} isn't a catalog")
+}
+
+// The line has to give the true number of exceptions, and two counts that show why.
+fn check_excess(line: Str, entry: drawn.Entry, rows: [Row], limit: Int) {
+  words = (line.cut_text("): category ").1 else "").words().list()
+  category = drawn.categories.find_where(name => name == words[0]) else panic("no such category")
+  needed = entry.fewest_exceptions(rows, category)
+  expect needed > limit and words[3].to_int() == needed
+
+  counts = line.split_text(" count ")[1..].filter_map(rest => rest.cut(' ').0.to_int())
+  [odd, common] = counts else panic("two counts are needed")
+  expect rows[odd].category == category and rows[common].category == category
+
+  (odd_form, common_form) = (entry.written(rows[odd].form), entry.written(rows[common].form))
+  expect odd_form != common_form
+  expect line.ends_with(
+    "(the limit is {limit}): count {odd} shows {json.quote(odd_form)}, "
+      + "but count {common} shows {json.quote(common_form)}"
+  )
+}
+
+test "a drawn catalog shows the same wording afterward, and only what must be is left out" (
+  entries: Entries,
+  rows: [Row; 9],
+  limit: Small,
+) with scenarios {
+  with_tool(() => {
+    write_file("xx.po", drawn.catalog_for(entries, rows))
+    write_file("xx.json", drawn.rules_for(rows))
+    result = run_command("xx.po --rules xx.json --out out --max-count 8 --max-exceptions {limit}")
+    (approved, drafts) = (saved("out/xx.json"), saved("out/drafts/xx.json"))
+
+    var written = 0, left_out = 0
+    for index, entry in entries {
+      listed = result.stdout.lines().first_where(line => line.contains("(context \"{index}\")"))
+      if not entry.is_translated() {
+        expect listed is none
+      } else if entry.is_unfinished(rows) {
+        left_out += 1
+        expect listed is some(line) and line.contains(" is empty")
+      } else if [0, 1, 2].any(category => entry.fewest_exceptions(rows, category) > limit) {
+        left_out += 1
+        check_excess(listed else panic("it isn't listed"), entry, rows, limit)
+      } else {
+        written += 1
+        expect listed is none
+        text = (if entry.is_fuzzy { drafts } else { approved }).get(entry.key(index))
+          else panic("it isn't in its catalog")
+        for count in 0..rows.size {
+          expect icu_reader.show(text, entry.new_call(rows, count))
+            == entry.shown_before(rows, count)
+        }
+      }
+    }
+
+    expect approved.size + drafts.size == written
+    expect result.exit_code == if left_out == 0 { 0 } else { 1 }
   })
 }

@@ -1,3 +1,4 @@
+import ./drawn { Row, Small }
 import ./fixtures { russian_header, survey_of }
 import ./formula
 import ./rules
@@ -53,25 +54,13 @@ test "the reported count shows the lasting difference, and not a single stray on
   }
 }
 
-type Small = Int where 0 <= it <= 2
-
-// One count's place in both systems.
-data Row { form: Small, category: Small }
-
 const row_categories: [Category; 3] = [:one, :few, :other]
 
-// Spells out a formula and conditions that give count i the form and the category of rows[i].
+// Gives count i the form and the category of rows[i].
 fn survey_of_rows(rows: [Row], max_exceptions: Size) -> Survey {
-  var header = "nplurals=3; plural=", counts: List<Text> = ["99", "99", "99"]
-  for count, row in rows {
-    header += "n == {count} ? {row.form} : "
-    counts[row.category] += ",{count}"
-  }
-
-  file =
-    rules.parse_file("\{\"xx\": \{\"one\": \"n = {counts[0]}\", \"few\": \"n = {counts[1]}\"}}")
+  file = rules.parse_file(drawn.rules_for(rows))
   conditions = file.for_language("xx") else panic("it was just written")
-  Survey.new(formula.parse(header + "0"), conditions, Limits {
+  Survey.new(formula.parse(drawn.header_for(rows)), conditions, Limits {
     max_count: rows.size - 1,
     max_exceptions,
   })

@@ -1,0 +1,137 @@
+// Catalogs and rules for tests to draw, with what each should show. None of this calls the
+// program's own code.
+import json
+import ./icu_reader { Call }
+
+pub type Small = Int where 0 <= it <= 2
+
+// One count's place in both systems. The counts are the rows' positions.
+pub data Row { form: Small, category: Small }
+
+pub const categories: List<Text> = ["one", "few", "other"]
+
+pub fn header_for(rows: [Row]) -> Text {
+  var header = "nplurals=3; plural="
+  for count, row in rows { header += "n == {count} ? {row.form} : " }
+  header + "0"
+}
+
+// The language is xx.
+pub fn rules_for(rows: [Row]) -> Text {
+  var counts: List<Text> = ["99", "99", "99"]
+  for count, row in rows { counts[row.category] += ",{count}" }
+  "\{\"xx\": \{\"one\": \"n = {counts[0]}\", \"few\": \"n = {counts[1]}\"}}"
+}
+
+pub table Piece | c: Str   | python: Str  | brace: Str {
+  letter        | "é"      | "é"          | "é"
+  apostrophe    | "'"      | "'"          | "'"
+  open          | `{`      | `{`          | `{{`
+  close         | `}`      | `}`          | `}}`
+  hash          | "#"      | "#"          | "#"
+  percent       | "%%"     | "%%"         | "%"
+  escapes       | "\"\n"   | "\"\n"       | "\"\n"
+  count         | "%2$d"   | "%(count)d"  | `{count}`
+  who           | "%1$s"   | "%(who)s"    | `{0}`
+  size          | "%3$.1f" | "%(size).1f" | `{size:.1f}`
+}
+
+pub table Format | flag: Str             | source: Str {
+  c              | "c-format"            | "%s, %d file, %.1f"
+  python         | "python-format"       | "%(who)s, %(count)d file, %(size).1f"
+  brace          | "python-brace-format" | `{}, {count} file, {size:.1f}`
+}
+
+type Pieces = List<Piece> where it.size <= 6
+
+pub data Entry {
+  format: Format,
+  is_fuzzy: Bool,
+  is_plural: Bool,
+  follows_obsolete_draft: Bool,
+  wordings: [Pieces; 3],
+  // Which wording each form has, so that some forms are alike.
+  forms: [Small; 3],
+}
+
+pub type Entries = List<Entry> where it.size <= 5
+
+// Each entry has its position as its context.
+pub fn catalog_for(entries: [Entry], rows: [Row]) -> Text {
+  var text = "msgid \"\" msgstr \"Language: xx\\nPlural-Forms: {header_for(rows)}\"\n"
+  for index, entry in entries {
+    if entry.follows_obsolete_draft { text += "#, fuzzy\n#~ msgid \"{index}\"\n#~ msgstr \"x\"\n" }
+    text += "#, {entry.format.flag}{if entry.is_fuzzy { ", fuzzy" } else { "" }}\n#: a.c:1\n"
+    text += "msgctxt \"{index}\"\nmsgid \"{entry.format.source}\"\n"
+    if entry.is_plural {
+      text += "msgid_plural \"{entry.format.source.replace("file", "files")}\"\n"
+      for form in 0..3 { text += "msgstr[{form}] {json.quote(entry.written(form))}\n" }
+    } else {
+      text += "msgstr {json.quote(entry.written(0))}\n"
+    }
+  }
+
+  text
+}
+
+pub fn Entry.key(self, index: Int) -> Text { "{index}\u{4}{@format.source}" }
+
+fn Entry.pieces(self, form: Int) -> List<Piece> { @wordings[@forms[form]] }
+
+pub fn Entry.written(self, form: Int) -> Text {
+  @pieces(form)
+    .map(piece => match @format {
+      :c => piece.c
+      :python => piece.python
+      :brace => piece.brace
+    })
+    .join("")
+}
+
+pub fn Entry.is_translated(self) -> Bool {
+  [0, 1, 2].any(form => (@is_plural or form == 0) and not @pieces(form).is_empty())
+}
+
+pub fn Entry.is_unfinished(self, rows: [Row]) -> Bool {
+  @pieces(0).is_empty() or (@is_plural and rows.any(row => @pieces(row.form).is_empty()))
+}
+
+// Tries each form as the category's own.
+pub fn Entry.fewest_exceptions(self, rows: [Row], category: Int) -> Int {
+  if not @is_plural { return 0 }
+  [0, 1, 2]
+      .map(usual => {
+        rows.count(row => row.category == category and @pieces(row.form) != @pieces(usual))
+      })
+      .min()
+    else 0
+}
+
+const who = `O'{#}`
+
+pub fn Entry.shown_before(self, rows: [Row], count: Int) -> Text {
+  @pieces(if @is_plural { rows[count].form } else { 0 })
+    .map(piece => match piece {
+      :count => "{count}"
+      :who => "{who}"
+      :size => "0.5"
+      :percent => "%"
+      else => "{piece.c}"
+    })
+    .join("")
+}
+
+// In a plural message, the count's placeholder has to have become #.
+pub fn Entry.new_call(self, rows: [Row], count: Int) -> Call {
+  names = match @format {
+    :c => ("arg1", "arg2, number, ::group-off", "arg3")
+    :python => ("who", "count, number, ::group-off", "size")
+    :brace => ("arg1", "count", "size")
+  }
+
+  var values = Map<Text, Text>()
+  values[names.0] = who
+  if not @is_plural { values[names.1] = "{count}" }
+  values["{names.2}, number, ::.0 group-off"] = "0.5"
+  Call { count, category: categories[rows[count].category], values }
+}
