@@ -41,7 +41,8 @@
   other files alone. Each file is replaced whole, but a crash can fall between two files.
 - Two catalogs for one language are refused, since they'd share a file.
 - A catalog has to be UTF-8 or ASCII. One that defines a message twice is refused.
-- With no Plural-Forms header, the formula is gettext's default, `n != 1`.
+- With no Plural-Forms header, the formula is gettext's default, `n != 1`. If the header has a
+  formula somewhere else, as after a missing line break, a catalog that needs it is refused.
 - A variety such as pt_BR or sr@latin uses its language's rules unless it has its own.
 - If a catalog has translated plural messages, it's a mistake in the input for its rules to be
   missing, for two conditions to hold at a checked count, or for the formula to divide by zero or go

@@ -54,8 +54,19 @@ fn language_of(catalog: Catalog, settings: Settings) -> Text {
   language
 }
 
+// C's gettext finds a formula anywhere in the header, even after a missing line break, while
+// Python's would use the default. So there's no telling what such a catalog showed.
+fn plural_forms(catalog: Catalog) -> Text {
+  if catalog.field("Plural-Forms") is some(field) { return field }
+  if catalog.header.contains("nplurals=") and catalog.header.contains("plural=") {
+    fail formula.Invalid { reason: "the header has a formula, but no line begins with this name" }
+  }
+
+  formula.default_header
+}
+
 fn survey_of(catalog: Catalog, language: Str, settings: Settings) -> Survey {
-  old_rules = formula.parse(catalog.field("Plural-Forms") else formula.default_header) catch e {
+  old_rules = formula.parse(plural_forms(catalog)) catch e {
     fail Failed { reason: "Plural-Forms: {e.reason}" }
   }
 

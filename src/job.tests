@@ -53,3 +53,9 @@ test "rules that are missing or can't be followed stop the catalog" {
     reason: "Plural-Forms: at count 2, the formula divides by zero or goes beyond nplurals",
   }
 }
+
+test "a formula that's run into another header line isn't taken for the default" {
+  expect job("Language: en\nMIME-Version: 1.0Plural-Forms: nplurals=2; plural=n>1;") fails Failed {
+    reason: "Plural-Forms: the header has a formula, but no line begins with this name",
+  }
+}
