@@ -62,3 +62,90 @@ test "a broken header is refused" {
 }
 
 test "a very long formula is evaluated" { expect form("n" + "+0".repeat(100_000), 3) == 3 }
+
+type Digit = u64 where it <= 9
+type OperatorIndex = Int where 0 <= it <= 12
+
+// A formula that's drawn as a tree, so that its value doesn't depend on how it's read.
+type Drawn =
+  | n
+  | digit(Digit)
+  | flip(Drawn)
+  | pair(Drawn, OperatorIndex, Drawn)
+  | pick(Drawn, Drawn, Drawn)
+
+// C's operators, and how tightly each binds.
+const c_operators: List<(Text, Int)> = [
+  ("*", 6),
+  ("/", 6),
+  ("%", 6),
+  ("+", 5),
+  ("-", 5),
+  ("<", 4),
+  (">", 4),
+  ("<=", 4),
+  (">=", 4),
+  ("==", 3),
+  ("!=", 3),
+  ("&&", 2),
+  ("||", 1),
+]
+
+// Writes only the parentheses that C needs.
+fn Drawn.written(self, tightness: Int) -> Text {
+  (text, own): (Text, Int) = match self {
+    :n => ("n", 7)
+    :digit(digit) => ("{digit}", 7)
+    :flip(inner) => ("!{inner.written(7)}", 7)
+    :pair(left, index, right) => {
+      (symbol, level) = c_operators[index]
+      ("{left.written(level)} {symbol} {right.written(level + 1)}", level)
+    }
+    :pick(condition, yes, no) => ("{condition.written(1)} ? {yes.written(0)} : {no.written(0)}", 0)
+  }
+
+  if own < tightness { "({text})" } else { text }
+}
+
+fn Drawn.in_c(self, count: u64) -> u64? {
+  match self {
+    :n => count
+    :digit(digit) => digit
+    :flip(inner) => u64((try inner.in_c(count)) == 0)
+    :pick(condition, yes, no) => if (try condition.in_c(count)) == 0 {
+      no.in_c(count)
+    } else {
+      yes.in_c(count)
+    }
+    :pair(left, index, right) => {
+      a = try left.in_c(count)
+      match (c_operators[index].0[..], right.in_c(count)) {
+        ("&&", _) if a == 0 => 0
+        ("||", _) if a != 0 => 1
+        (_, none) | ("/" | "%", some(0)) => none
+        ("&&" | "||", some(b)) => u64(b != 0)
+        ("*", some(b)) => a *% b
+        ("/", some(b)) => a / b
+        ("%", some(b)) => a % b
+        ("+", some(b)) => a +% b
+        ("-", some(b)) => a -% b
+        (comparison, some(b)) => u64(
+          if a == b {
+            comparison is "==" | "<=" | ">="
+          } else if a < b {
+            comparison is "!=" | "<" | "<="
+          } else {
+            comparison is "!=" | ">" | ">="
+          }
+        )
+      }
+    }
+  }
+}
+
+test "a drawn formula has the value that C gives it" (drawn: Drawn) {
+  formula = parse("nplurals=1; plural={drawn.written(0)};")
+  for count in 0..12 {
+    expect formula.expression.value(u64(count)) == drawn.in_c(u64(count))
+  }
+}
