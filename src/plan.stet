@@ -1,6 +1,6 @@
 // Matches one message's numbered forms to categories, and adds the exceptions that it needs.
 import ./rules { Category }
-import ./survey { Group, Pick, Survey, pick_for }
+import ./survey { Group, Pick, Survey, groups_add_up, pick_for }
 
 // Says which of the old forms the new message shows. The fallback stands in for a category that no
 // checked count has.
@@ -39,7 +39,9 @@ pub fn make(survey: Survey, wordings: [Text]) -> Plan {
     every _, choice in result.categories { choice.exceptions.size <= survey.limits.max_exceptions }
   }
 
+  // It only fails if there's no plan within the limit, and then what it reports is true.
   claim if fails TooManyExceptions(problem) { is_demonstrated(problem, survey, wordings) }
+  claim if fails TooManyExceptions(problem) { is_unavoidable(problem, survey, wordings) }
 
   var categories = Map<Category, Choice>()
   for pick, _ in survey.groups {
@@ -66,6 +68,21 @@ pub spec fn is_demonstrated(problem: TooManyExceptions, survey: Survey, wordings
     and wordings.get(odd.form) != wordings.get(usual.form)
 }
 
+// How many checked counts in the category the old catalog doesn't show with this wording.
+pub spec fn misfits(survey: Survey, wordings: [Text], category: Category, wording: Text) -> Int {
+  survey.count_where(pick => pick.category == category and wordings.get(pick.form) != wording)
+}
+
+// The number is the true one for the usual count's wording, and no wording would need fewer.
+pub spec fn is_unavoidable(problem: TooManyExceptions, survey: Survey, wordings: [Text]) -> Bool {
+  pick_for(survey.formula, survey.rules, problem.usual_count) is some(usual)
+    and wordings.get(usual.form) is some(usual_wording)
+    and problem.needed == misfits(survey, wordings, problem.category, usual_wording)
+    and every wording: Text {
+      problem.needed <= misfits(survey, wordings, problem.category, wording)
+    }
+}
+
 spec fn is_true(exception: Exception, survey: Survey) -> Bool {
   pick_for(survey.formula, survey.rules, exception.count) is some(pick)
     and pick.form == exception.form
@@ -87,12 +104,18 @@ spec fn fits(choice: Choice, category: Category, survey: Survey, wordings: [Text
 }
 
 fn choose(survey: Survey, wordings: [Text], category: Category) -> Choice {
+  proved require every pick, _ in survey.groups { pick.form < wordings.size }
   claim if succeeds { fits(result, category, survey, wordings) }
   claim if fails TooManyExceptions(problem) { is_demonstrated(problem, survey, wordings) }
+  claim if fails TooManyExceptions(problem) { is_unavoidable(problem, survey, wordings) }
 
   usual = most_used(survey, wordings, category)
   var exceptions = List<Exception>(), needed = 0, largest: Pick? = none
+  spec entries = survey.groups.entry_list()
+  spec var passed = 0
   for pick, group in survey.groups {
+    invariant 0 <= passed <= entries.size and passed == entries.size - _rest.size()
+    invariant needed == size_without(entries[..passed], wordings, category, wordings[usual.form])
     invariant exceptions.size <= needed and (largest is not none or needed == 0)
     invariant every exception in exceptions { is_true(exception, survey) }
     invariant if largest is some(odd) {
@@ -109,12 +132,20 @@ fn choose(survey: Survey, wordings: [Text], category: Category) -> Choice {
       }
     }
 
+    spec passed += 1
     if pick.category != category or wordings[pick.form] == wordings[usual.form] { continue }
 
     needed += group.size
     add_exceptions(edit exceptions, group.counts, pick.form)
     if largest is not some(other) or group.size > survey.groups[other].size { largest = pick }
   }
+
+  prove every wording: Text { needed <= misfits(survey, wordings, category, wording) } by {
+    misfits_by_group(survey, wordings, category, wording)
+    misfits_by_group(survey, wordings, category, wordings[usual.form])
+  }
+
+  proof misfits_by_group(survey, wordings, category, wordings[usual.form])
 
   if largest is some(odd) and needed > survey.limits.max_exceptions {
     fail TooManyExceptions {
@@ -138,14 +169,74 @@ fn add_exceptions(edit exceptions: List<Exception>, counts: [Size], form: Size) 
 // Finds the wording that most counts show, in one category or in all, since that leaves the fewest
 // exceptions. A tie goes to the highest count, which is the best guide to those beyond the range.
 fn most_used(survey: Survey, wordings: [Text], category: Category?) -> Pick {
+  proved require every pick, _ in survey.groups { pick.form < wordings.size }
   claim survey.groups.has(result) and (category is none or category == result.category)
+  claim every wording: Text {
+    size_with(survey.groups.entry_list(), wordings, category, wording)
+      <= size_with(survey.groups.entry_list(), wordings, category, wordings[result.form])
+  }
 
   picks = survey.groups.keys().filter(pick => category is none or category == pick.category)
   var totals = Map<Text, Int>()
-  for pick in picks {
-    totals.get_or_insert(wordings[pick.form], 0) += survey.groups[pick].size
+  spec entries = survey.groups.entry_list()
+  spec var passed = 0
+  for pick, group in survey.groups {
+    invariant 0 <= passed <= entries.size and passed == entries.size - _rest.size()
+    invariant every wording: Text {
+      (totals.get(wording) else 0) == size_with(entries[..passed], wordings, category, wording)
+    }
+
+    invariant every wording, _ in totals { picks.any(each => wordings.get(each.form) == wording) }
+
+    spec passed += 1
+    if category is none or category == pick.category {
+      totals.get_or_insert(wordings[pick.form], 0) += group.size
+    }
   }
 
   picks.max_by(pick => (totals[wordings[pick.form]], survey.groups[pick].last))
     else panic("only categories that have a count are matched")
+}
+
+// The total size of the category's groups that have this wording, and of those that don't.
+spec fn size_with(
+  entries: [MapEntry<Pick, Group>],
+  wordings: [Text],
+  category: Category?,
+  wording: Text,
+) -> Int {
+  entries.sum(
+    entry => if (category is none or category == entry.key.category)
+        and wordings.get(entry.key.form) == wording {
+      entry.value.size
+    } else {
+      0
+    }
+  )
+}
+
+spec fn size_without(
+  entries: [MapEntry<Pick, Group>],
+  wordings: [Text],
+  category: Category,
+  wording: Text,
+) -> Int {
+  entries.sum(
+    entry => if category == entry.key.category and wordings.get(entry.key.form) != wording {
+      entry.value.size
+    } else {
+      0
+    }
+  )
+}
+
+proof fn misfits_by_group(survey: Survey, wordings: [Text], category: Category, wording: Text) {
+  claim misfits(survey, wordings, category, wording)
+    == size_without(survey.groups.entry_list(), wordings, category, wording)
+  claim misfits(survey, wordings, category, wording)
+      + size_with(survey.groups.entry_list(), wordings, category, wording)
+    == survey.groups.entry_list()
+      .sum(entry => if category == entry.key.category { entry.value.size } else { 0 })
+
+  groups_add_up(survey, pick => pick.category == category and wordings.get(pick.form) != wording)
 }

@@ -26,6 +26,10 @@ pub type Survey {
   }
   // A group has no other counts.
   claim every pick, group in @groups { is_sound(pick, group, @formula, @rules, @limits) }
+  // A group's size is the true one.
+  claim every pick, group in @groups {
+    group.size == times_picked(pick, @formula, @rules, @limits.max_count + 1)
+  }
 
 // One of the two systems has no answer for this count.
 pub data Undecided { count: Size, overlap: rules.Overlap? }
@@ -44,7 +48,7 @@ pub spec fn is_sound(
   limits: Limits,
 ) -> Bool {
   group.size >= 1
-    and group.counts.size <= group.size
+    and group.counts.size == min(group.size, limits.max_exceptions)
     and group.first <= limits.max_count
     and pick_for(formula, rules, group.first) == pick
     and every count in group.counts {
@@ -52,7 +56,58 @@ pub spec fn is_sound(
     }
 }
 
+pub spec fn times_picked(pick: Pick, formula: Formula, rules: Rules, end: Int) -> Int {
+  picks_below(end, formula, rules).count(each => each == pick)
+}
+
+// What's picked for each count from 0.
+pub spec fn picks_below(end: Int, formula: Formula, rules: Rules) -> [Pick?] {
+  range_list(0, end)
+    .map(count => if Size.of(count) is some(size) { pick_for(formula, rules, size) } else { none })
+}
+
+// The number of checked counts whose pick passes the test.
+pub spec fn Survey.count_where(self, passes: fn(Pick) -> Bool) -> Int {
+  picks_below(@limits.max_count + 1, @formula, @rules)
+    .count(each => each is some(pick) and passes(pick))
+}
+
+// So counts can be added up a group at a time.
+pub proof fn groups_add_up(survey: Survey, passes: fn(Pick) -> Bool) {
+  claim survey.count_where(passes)
+    == survey.groups.entry_list().sum(entry => if passes(entry.key) { entry.value.size } else { 0 })
+
+  entries = survey.groups.entry_list()
+  picks = picks_below(survey.limits.max_count + 1, survey.formula, survey.rules)
+  prove every each in picks { each is some(pick) and survey.groups.has(pick) }
+  counted_by_key(picks, survey.groups, passes)
+}
+
+proof fn counted_by_key(picks: [Pick?], groups: Map<Pick, Group>, passes: fn(Pick) -> Bool) {
+  require every each in picks { each is some(pick) and groups.has(pick) }
+  claim picks.count(each => each is some(pick) and passes(pick))
+    == groups.entry_list()
+      .sum(entry => if passes(entry.key) { picks.count(each => each == entry.key) } else { 0 })
+
+  if picks.last() is some(some(last)) {
+    earlier = picks[..picks.size - 1]
+    counted_by_key(earlier, groups, passes)
+    if groups.entry_list().find_where(entry => entry.key == last) is some(at) {
+      sum_differs_at(
+        groups.entry_list(),
+        at,
+        entry => if passes(entry.key) { picks.count(each => each == entry.key) } else { 0 },
+        entry => if passes(entry.key) { earlier.count(each => each == entry.key) } else { 0 },
+      )
+    }
+  }
+}
+
 pub fn pick_for(formula: Formula, rules: Rules, count: Size) -> Pick? {
+  claim if result is some(pick) {
+    formula.form_for(count) == pick.form and rules.category_for(count) == pick.category
+  }
+
   category = rules.category_for(count) catch rules.Overlap(_) { return none }
   Pick { category, form: try formula.form_for(count) }
 }
@@ -69,6 +124,9 @@ pub fn Survey.new(take formula: Formula, take rules: Rules, limits: Limits) -> S
     }
 
     invariant every pick, group in groups { is_sound(pick, group, formula, rules, limits) }
+    invariant every pick: Pick {
+      (groups.get(pick)?.size else 0) == times_picked(pick, formula, rules, count)
+    }
 
     pick = pick_for(formula, rules, count)
       else fail Undecided { count, overlap: overlap_at(rules, count) }
