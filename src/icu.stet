@@ -1,16 +1,66 @@
 // Writes the new catalogs' messages, in ICU MessageFormat.
+import ./icu_model { Piece, State, is_argument_byte, reading, shows, text_pieces }
 import ./plan { Plan }
 import ./rules { Category }
-import ./wording { Argument, Placeholder, Wording }
+import ./wording { Argument, Part, Placeholder, Style, Wording }
 
 // Where a wording goes. In a plural message, the placeholder that shows the count becomes `#`.
 pub type Place = alone | in_plural(count: Argument?)
 
+// What a wording should show: each byte of its text, and each placeholder where it stands.
+pub spec fn pieces_of(wording: Wording, place: Place) -> [Piece] {
+  text_pieces(wording.start) + pieces_of_parts(wording.parts, place)
+}
+
+spec fn pieces_of_parts(parts: [Part], place: Place) -> [Piece] {
+  parts.flat_map(part => [piece_of(part.placeholder, place)] + text_pieces(part.text))
+}
+
+spec fn piece_of(placeholder: Placeholder, place: Place) -> Piece {
+  if place == :in_plural(placeholder.argument) and placeholder.style is :text | :integer(_) {
+    return :count
+  }
+
+  name: [u8] = match placeholder.argument {
+    :position(position) => "arg" + signed_decimal(position)
+    :named(own) => own
+  }
+
+  :argument(name + spelling_of(placeholder.style))
+}
+
+spec fn spelling_of(style: Style) -> [u8] {
+  match style {
+    :text => []
+    :integer(true) => ", number, integer"
+    :integer(false) => ", number, ::group-off"
+    :decimal(0, true) => ", number, ::precision-integer"
+    :decimal(0, false) => ", number, ::precision-integer group-off"
+    :decimal(places, true) => ", number, ::." + repeated_byte('0', places)
+    :decimal(places, false) => ", number, ::." + repeated_byte('0', places) + " group-off"
+  }
+}
+
 pub fn write(wording: Wording, place: Place) -> Text {
+  // ICU shows exactly the wording's text and placeholders, in order.
+  claim shows(result, place is :in_plural(_), pieces_of(wording, place))
+
+  spec is_in_plural = place is :in_plural(_)
   var written = write_text(wording.start, place)
-  for part in wording.parts {
-    written += write_placeholder(part.placeholder, place)
-    written += write_text(part.text, place)
+  for at, part in wording.parts {
+    invariant shows(
+      written,
+      is_in_plural,
+      text_pieces(wording.start) + pieces_of_parts(wording.parts[..at], place),
+    )
+
+    placeholder = write_placeholder(part.placeholder, place)
+    proof icu_model.reads_in_turn(written, placeholder, is_in_plural)
+    written += placeholder
+
+    text = write_text(part.text, place)
+    proof icu_model.reads_in_turn(written, text, is_in_plural)
+    written += text
   }
 
   written
@@ -37,6 +87,11 @@ pub fn write_plural(selector: Str, plan: Plan, wordings: [Text]) -> Text {
 
 // A printf number has no thousands separators unless it asks for them, while an ICU number does.
 fn write_placeholder(placeholder: Placeholder, place: Place) -> Text {
+  claim shows(result, place is :in_plural(_), [piece_of(placeholder, place)])
+
+  // It can stand between any two stretches of text.
+  claim result.get(0) != '\'' and reading(result, place is :in_plural(_)).state is :plain
+
   if place is :in_plural(count)
       and count == placeholder.argument
       and placeholder.style is not :decimal(_, _) {
@@ -44,19 +99,30 @@ fn write_placeholder(placeholder: Placeholder, place: Place) -> Text {
   }
 
   name = placeholder.argument.new_name()
-  match placeholder.style {
-    :text => "\{{name}}"
-    :integer(true) => "\{{name}, number, integer}"
-    :integer(false) => "\{{name}, number, ::group-off}"
+  style = write_style(placeholder.style)
+  proof icu_model.reads_argument(name + style, place is :in_plural(_))
+  "\{{name}{style}}"
+}
+
+fn write_style(style: Style) -> Text {
+  claim result == spelling_of(style)
+  claim every byte in result.bytes { is_argument_byte(byte) }
+
+  match style {
+    :text => ""
+    :integer(true) => ", number, integer"
+    :integer(false) => ", number, ::group-off"
     :decimal(places, is_grouped) => {
       precision = if places == 0 { "precision-integer" } else { "." + "0".repeat(places) }
       grouping = if is_grouped { "" } else { " group-off" }
-      "\{{name}, number, ::{precision}{grouping}}"
+      ", number, ::{precision}{grouping}"
     }
   }
 }
 
 fn write_text(text: Str, place: Place) -> Text {
+  claim shows(result, place is :in_plural(_), text_pieces(text))
+
   quote(text, place is :in_plural(_)).into_text()
     else panic("quoting only adds ASCII between characters")
 }
@@ -65,13 +131,12 @@ fn write_text(text: Str, place: Place) -> Text {
 // pairs side by side would show an extra apostrophe.
 fn quote(text: [u8], is_in_plural: Bool) -> List<u8> {
   // ICU shows exactly the text, and no quote is left open to swallow what follows.
-  claim reading(result, is_in_plural).shown == text
-  claim reading(result, is_in_plural).state is :plain | :closing
+  claim shows(result, is_in_plural, text_pieces(text))
 
   var quoted = List<u8>(), is_quoting = false
   for at, byte in text {
     // So far, ICU shows the same text, and agrees on whether a quote is open.
-    invariant reading(quoted, is_in_plural).shown == text[..at]
+    invariant reading(quoted, is_in_plural).pieces == text_pieces(text[..at])
     invariant reading(quoted, is_in_plural).state
       == if is_quoting { State.quoted } else { State.plain }
 
@@ -88,29 +153,4 @@ fn quote(text: [u8], is_in_plural: Bool) -> List<u8> {
 
   if is_quoting { quoted.push('\'') }
   quoted
-}
-
-// How ICU reads literal text, from its documentation. An apostrophe is `opening` or `closing` until
-// the next byte settles what it means, and `syntax` means that some of the text wasn't taken as
-// text.
-type State = plain | opening | quoted | closing | syntax
-
-spec data Reading { state: State, shown: List<u8> }
-
-spec fn reading(message: [u8], is_in_plural: Bool) -> Reading {
-  byte = message.last() else return Reading { state: :plain, shown: [] }
-  before = reading(message[..message.size - 1], is_in_plural)
-  is_syntax = byte == '{' or byte == '}' or (is_in_plural and byte == '#')
-  shown = before.shown + [byte]
-  match before.state {
-    :plain if byte == '\'' => Reading { state: :opening, shown: before.shown }
-    :quoted if byte == '\'' => Reading { state: :closing, shown: before.shown }
-    :opening if byte == '\'' => Reading { state: :plain, shown }
-    :closing if byte == '\'' => Reading { state: :quoted, shown }
-    :opening if is_syntax => Reading { state: :quoted, shown }
-    :opening => Reading { state: :plain, shown: before.shown + ['\'', byte] }
-    :quoted => Reading { state: :quoted, shown }
-    :plain | :closing => Reading { state: if is_syntax { :syntax } else { :plain }, shown }
-    :syntax => before
-  }
 }

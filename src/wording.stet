@@ -1,7 +1,9 @@
 // A translation's text and placeholders, in neither system's syntax.
 
-// Positions start at 1.
-pub type Argument = position(Int) | named(Text)
+pub type Argument = position(Position) | named(Name)
+
+pub type Position = Int where it >= 1
+pub type Name = Text where it.size > 0 and it.bytes.all(byte => name_bytes.has(byte))
 
 pub type Style = text | integer(is_grouped: Bool) | decimal(places: Places, is_grouped: Bool)
 
@@ -59,11 +61,8 @@ pub const name_bytes = ascii_set_where(c => c is 'a'..='z' | 'A'..='Z' | '0'..='
 
 // Returns none for a name that ICU would refuse, or take for a number.
 pub fn Argument.of_name(name: Str) -> Argument? {
-  if (try name.get(0)).is_digit() or not name.bytes.all(byte => name_bytes.has(byte)) {
-    return none
-  }
-
-  :named(name)
+  if (try name.get(0)).is_digit() { return none }
+  :named(try Name.of(name))
 }
 
 // Reads a precision such as ".2".
