@@ -52,9 +52,9 @@ pub fn to_json(messages: [Message]) -> Text {
 
 fn convert_entry(entry: Entry, survey: Survey?, options: Options) -> Outcome {
   text = {
-    if entry.source_plural is some(source_plural) {
+    if entry.source_plural is not none {
       surveyed = survey else panic("a catalog with plural messages has a survey")
-      message.convert_plural(entry, source_plural, surveyed, options)
+      message.convert_plural(entry, surveyed, options)
     } else {
       message.convert_plain(entry, options)
     }

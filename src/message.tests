@@ -15,7 +15,7 @@ fn plural(
 ) -> Text {
   (source, some(source_plural)) = sources.cut('|') else panic("two sources are needed")
   entry = Entry { line: 1, source, source_plural, forms: forms.split('|').map(form => "{form}") }
-  convert_plural(entry, source_plural, survey_of(header, language), options)
+  convert_plural(entry, survey_of(header, language), options)
 }
 
 test "a plain message may reorder or drop the source's placeholders" {

@@ -13,13 +13,22 @@ pub data Exception { count: Size, form: Size }
 // shows the wording that most of it does.
 pub data TooManyExceptions { category: Category, needed: Int, count: Size, usual_count: Size }
 
-// The new system takes an exception for the exact count if there is one, and else the category's
-// wording.
-pub spec fn shows(choice: Choice, count: Int, wordings: [Text], wording: Text) -> Bool {
-  (every exception in choice.exceptions {
-    if exception.count == count { wordings.get(exception.form) == wording }
+// The new system takes an exception for the exact count if any category has one, and else the
+// wording of the count's own category.
+pub spec fn Plan.shows(
+  self,
+  count: Int,
+  category: Category,
+  wordings: [Text],
+  wording: Text,
+) -> Bool {
+  (every _, choice in @categories {
+    every exception in choice.exceptions {
+      if exception.count == count { wordings.get(exception.form) == wording }
+    }
   })
-    and (wordings.get(choice.form) == wording or choice.exceptions.any(each => each.count == count))
+    and @categories.get(category) is some(own)
+    and (wordings.get(own.form) == wording or own.exceptions.any(each => each.count == count))
 }
 
 // `wordings` has the text of each form. Forms with the same text need no exceptions between them.
@@ -30,8 +39,7 @@ pub fn make(survey: Survey, wordings: [Text]) -> Plan {
   claim if succeeds {
     every count in 0..survey.limits.max_count + 1 {
       pick_for(survey.formula, survey.rules, count) is some(pick)
-        and result.categories.get(pick.category) is some(choice)
-        and shows(choice, count, wordings, wordings[pick.form])
+        and result.shows(count, pick.category, wordings, wordings[pick.form])
     }
   }
 

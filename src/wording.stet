@@ -33,6 +33,16 @@ pub fn Wording.placeholders(self) -> List<Placeholder> { @parts.map(part => part
 // %s shows 2027 as it is, but ICU's plain placeholder shows "2,027" if it's given a number. So one
 // whose value is known to be an integer has to say so.
 pub fn Wording.with_integers(take self, integers: [Argument]) -> Wording {
+  claim result.start == old @start and result.parts.size == old @parts.size
+  claim every at, part in old @parts {
+    result.parts[at]
+      == if part.placeholder.style is :text and integers.has(part.placeholder.argument) {
+        Part { ..part, placeholder: Placeholder { ..part.placeholder, style: :integer(false) } }
+      } else {
+        part
+      }
+  }
+
   for edit part in @parts {
     if part.placeholder.style is :text and integers.has(part.placeholder.argument) {
       part.placeholder.style = :integer(false)
