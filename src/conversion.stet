@@ -16,20 +16,60 @@ pub type Conversion {
 
 type Outcome = converted(Message) | refused(reason: Text)
 
+pub spec fn Conversion.is_made_from(
+  self,
+  entries: [Entry],
+  survey: Survey?,
+  options: Options,
+) -> Bool {
+  // Every approved message stands for an entry that isn't a draft, and every draft for one that is.
+  (every approved in @approved {
+    any entry in entries {
+      not entry.flags.has("fuzzy") and stands_for(approved, entry, survey, options)
+    }
+  })
+    and (every draft in @drafts {
+      any entry in entries {
+        entry.flags.has("fuzzy") and stands_for(draft, entry, survey, options)
+      }
+    })
+    // Nothing is listed without a reason.
+    and (every problem in @problems {
+      entries.has(problem.entry) and not message.is_convertible(problem.entry, survey, options)
+    })
+    // Every translation is written where it belongs, or else listed.
+    and every entry in entries {
+      entry.forms.all(form => form.size == 0)
+        or @problems.any(problem => problem.entry == entry)
+        or any written in (if entry.flags.has("fuzzy") { @drafts } else { @approved }) {
+          stands_for(written, entry, survey, options)
+        }
+    }
+}
+
+// It has the entry's key, and shows the entry's wording.
+pub spec fn stands_for(written: Message, entry: Entry, survey: Survey?, options: Options) -> Bool {
+  written.key == po.key_of(entry)
+    and if entry.source_plural is none {
+      message.keeps_plain_wording(written.text, entry, options)
+    } else {
+      survey is some(surveyed)
+        and message.keeps_plural_wording(written.text, entry, surveyed, options)
+    }
+}
+
 pub fn needs_survey(entries: [Entry]) -> Bool {
   entries.any(entry => entry.source_plural is not none and entry.is_translated())
 }
 
 // `survey` may be none unless the entries need one.
 pub fn convert(entries: [Entry], survey: Survey?, options: Options) -> Conversion {
-  // Every approved message was made from an entry that isn't a draft.
-  claim every message in result.approved { has_approved_source(message, entries, survey, options) }
-
-  // Every translation is written where it belongs, or else listed.
-  claim every entry in entries { is_accounted_for(entry, result, survey, options) }
+  claim result.is_made_from(entries, survey, options)
 
   var conversion = Conversion { approved: [], drafts: [], problems: [], untranslated: 0 }
-  for entry in entries {
+  for at, entry in entries {
+    invariant conversion.is_made_from(entries[..at], survey, options)
+
     if not entry.is_translated() {
       conversion.untranslated += 1
       continue
@@ -51,6 +91,11 @@ pub fn to_json(messages: [Message]) -> Text {
 }
 
 fn convert_entry(entry: Entry, survey: Survey?, options: Options) -> Outcome {
+  claim match result {
+    :converted(converted) => stands_for(converted, entry, survey, options)
+    :refused(_) => not message.is_convertible(entry, survey, options)
+  }
+
   text = {
     if entry.source_plural is not none {
       surveyed = survey else panic("a catalog with plural messages has a survey")
@@ -63,30 +108,4 @@ fn convert_entry(entry: Entry, survey: Survey?, options: Options) -> Outcome {
   }
 
   :converted(Message { key: entry.key(), text })
-}
-
-spec fn has_approved_source(
-  message: Message,
-  entries: [Entry],
-  survey: Survey?,
-  options: Options,
-) -> Bool {
-  any entry in entries {
-    not entry.flags.has("fuzzy") and convert_entry(entry, survey, options) == :converted(message)
-  }
-}
-
-spec fn is_accounted_for(
-  entry: Entry,
-  conversion: Conversion,
-  survey: Survey?,
-  options: Options,
-) -> Bool {
-  if entry.forms.all(form => form.size == 0) { return true }
-
-  match convert_entry(entry, survey, options) {
-    :converted(message) if entry.flags.has("fuzzy") => conversion.drafts.has(message)
-    :converted(message) => conversion.approved.has(message)
-    :refused(reason) => conversion.problems.has(Problem { entry, reason })
-  }
 }

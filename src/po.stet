@@ -22,7 +22,13 @@ const string_stops = ascii_set("\"\\\n")
 
 // gettext's own key for a message, which joins a context to the source text with U+0004.
 pub fn Entry.key(self) -> Text {
+  claim result == key_of(self)
+
   if @context is some(context) { "{context}\u{4}{@source}" } else { @source }
+}
+
+pub spec fn key_of(entry: Entry) -> [u8] {
+  if entry.context is some(context) { context + [4] + entry.source } else { entry.source }
 }
 
 pub fn Entry.is_draft(self) -> Bool { @flags.has("fuzzy") }
