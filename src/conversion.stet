@@ -85,8 +85,19 @@ pub fn convert(entries: [Entry], survey: Survey?, options: Options) -> Conversio
   conversion
 }
 
+// The file is a JSON object with all of these keys, and with nothing but these messages.
+pub spec fn is_file_of(file: [u8], messages: [Message]) -> Bool {
+  any catalog: Map<Text, Text> {
+    json.means(file, catalog)
+      and (every written in messages { catalog.has(written.key) })
+      and every key, text in catalog { messages.has(Message { key, text }) }
+  }
+}
+
 // Returns a new catalog's file.
 pub fn to_json(messages: [Message]) -> Text {
+  claim is_file_of(result, messages)
+
   json.pretty(json.encode(Map.of(messages, message => (message.key, message.text)))) + "\n"
 }
 

@@ -25,6 +25,33 @@ const language_bytes =
   ascii_set_where(c => c is 'a'..='z' | 'A'..='Z' | '0'..='9' | '_' | '-' | '@' | '.')
 
 pub fn run(file_name: Str, bytes: [u8], settings: Settings) -> Job {
+  claim if succeeds {
+    po.parse(bytes) returns catalog
+      and result.conversion.is_made_from(catalog.entries, result.survey, settings.options)
+  }
+
+  // No draft's key is among the approved messages.
+  claim if succeeds and po.parse(bytes) returns catalog {
+    every entry in catalog.entries {
+      if entry.flags.has("fuzzy") {
+        every approved in result.conversion.approved { approved.key != po.key_of(entry) }
+      }
+    }
+  }
+
+  // The survey has the catalog's formula, its language's rules and the user's limits.
+  claim if succeeds and po.parse(bytes) returns catalog {
+    if result.survey is some(survey) {
+      survey.formula == formula.parse(catalog.field("Plural-Forms") else formula.default_header)
+        and survey.rules == settings.rules.for_language(result.language)
+        and survey.limits == settings.limits
+    } else {
+      every entry in catalog.entries {
+        entry.source_plural is none or entry.forms.all(form => form.size == 0)
+      }
+    }
+  }
+
   catalog = po.parse(bytes) catch e { fail Failed { reason: "line {e.line}: {e.reason}" } }
   language = language_of(catalog, settings)
   survey: Survey? = if conversion.needs_survey(catalog.entries) {

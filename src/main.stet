@@ -3,7 +3,7 @@ import cli
 import io
 import printf
 import system
-import ./conversion
+import ./conversion { Message }
 import ./job { Job, Settings }
 import ./message
 import ./rules
@@ -29,6 +29,35 @@ Options is cli.Cli {
   unflagged as "--unflagged"
 }
 
+// Nothing is saved until every catalog has been converted. Then a language's file only gets its
+// approved messages, and its drafts only go to the drafts folder.
+claim before io.save(path, contents, _) {
+  any convert_all(options) returned jobs {
+    any job in jobs {
+      is_saved_as(path, contents, options.out.path(), job, job.conversion.approved)
+        or is_saved_as(
+          path,
+          contents,
+          drafts_folder(options.out.path()),
+          job,
+          job.conversion.drafts,
+        )
+    }
+  }
+}
+
+claim never uses files except [files.read, io.make_folders, io.save]
+
+spec fn is_saved_as(
+  path: Path,
+  contents: [u8],
+  folder: Path,
+  job: Job,
+  messages: [Message],
+) -> Bool {
+  path == catalog_path(folder, job) and conversion.is_file_of(contents, messages)
+}
+
 type Failure = bad_input(Text) | write_failed(Text)
 
 fn read_settings(options: Options) -> Settings {
@@ -47,6 +76,17 @@ fn read_settings(options: Options) -> Settings {
 }
 
 fn convert_all(options: Options) -> List<Job> {
+  // Each catalog has a job, which was made from the bytes in its file.
+  claim if succeeds {
+    result.size == options.catalogs.size and every at, file in options.catalogs {
+      any io.read(path, _) returned bytes {
+        path == file.path() and any job.run(_, given, _) returned done {
+          given == bytes and identical(done, result[at])
+        }
+      }
+    }
+  }
+
   settings = read_settings(options)
   var jobs = List<Job>()
   for file in options.catalogs {
@@ -72,26 +112,60 @@ fn drafts_folder(out: Path) -> Path { "{out}/drafts" }
 
 fn catalog_path(folder: Path, job: Job) -> Path { "{folder}/{job.language}.json" }
 
+spec fn is_no_input(output: Path, options: Options) -> Bool {
+  io.is_same_file(options.rules.path(), output) returned false
+    and every catalog in options.catalogs { io.is_same_file(catalog.path(), output) returned false }
+}
+
 fn check_outputs(jobs: [Job], options: Options) {
+  claim if succeeds {
+    every job in jobs {
+      is_no_input(catalog_path(options.out.path(), job), options)
+        and is_no_input(catalog_path(drafts_folder(options.out.path()), job), options)
+    }
+  }
+
   out = options.out.path()
   if io.is_same_file(out, drafts_folder(out)) {
     fail Failure.bad_input("the drafts folder leads back to the folder for approved messages")
   }
 
-  for input in options.catalogs + [options.rules] {
-    for job in jobs {
-      for output in [catalog_path(out, job), catalog_path(drafts_folder(out), job)] {
-        if io.is_same_file(input.path(), output) {
-          fail Failure.bad_input("the output would overwrite {input.text()}")
-        }
-      }
-    }
+  for job in jobs {
+    check_output(catalog_path(out, job), options)
+    check_output(catalog_path(drafts_folder(out), job), options)
+  }
+}
+
+fn check_output(output: Path, options: Options) {
+  claim if succeeds { is_no_input(output, options) }
+
+  for catalog in options.catalogs { check_apart(catalog, output) }
+  check_apart(options.rules, output)
+}
+
+fn check_apart(input: cli.File, output: Path) {
+  if io.is_same_file(input.path(), output) {
+    fail Failure.bad_input("the output would overwrite {input.text()}")
   }
 }
 
 // Both files are written even if they're empty, so that nothing from an earlier run is left in
 // them.
 fn save_all(jobs: [Job], options: Options) {
+  claim if succeeds {
+    every job in jobs {
+      (any io.save(path, contents, _) returned _ {
+        is_saved_as(path, contents, options.out.path(), job, job.conversion.approved)
+      })
+        and any io.save(path, contents, _) returned _ {
+          is_saved_as(path, contents, drafts_folder(options.out.path()), job, job.conversion.drafts)
+        }
+    }
+  }
+
+  // Each output has been found not to be any of the inputs.
+  claim before io.save(path, _, _) { is_no_input(path, options) }
+
   out = options.out.path()
   io.make_folders(drafts_folder(out))
 
@@ -105,6 +179,13 @@ fn save_all(jobs: [Job], options: Options) {
 
 // Returns whether every translation was carried over.
 fn run(options: Options) -> Bool {
+  claim if succeeds {
+    any convert_all(_) returned jobs {
+      (any save_all(saved, _) returned _ { identical(saved, jobs) })
+        and result == every job in jobs { job.conversion.problems.size == 0 }
+    }
+  }
+
   jobs = convert_all(options)
   save_all(jobs, options) catch io.Error(e) { fail Failure.write_failed("{e}") }
   for job in jobs {

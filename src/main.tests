@@ -95,6 +95,11 @@ test "an input is never overwritten" with scenarios {
     expect run_command("fr.po --rules fr.json --out . --max-count 9")
       == refusal("the output would overwrite fr.json")
     expect read_file("fr.json") == rules_file
+
+    write_file("out/drafts/ja.json", japanese)
+    expect run_command("fr.po out/drafts/ja.json {usual}")
+      == refusal("the output would overwrite out/drafts/ja.json")
+    expect read_file("out/drafts/ja.json") == japanese and read_file("out/fr.json") is none
   })
 }
 

@@ -48,7 +48,15 @@ pub fn Catalog.field(self, name: Str) -> Str? {
   none
 }
 
+pub spec fn has_distinct_keys(entries: [Entry]) -> Bool {
+  every later in 0..entries.size {
+    every earlier in 0..later { key_of(entries[earlier]) != key_of(entries[later]) }
+  }
+}
+
 pub fn parse(bytes: [u8]) -> Catalog {
+  claim if succeeds { has_distinct_keys(result.entries) }
+
   text = bytes.utf8() else {
     index = bytes.split('\n').list().find_where(line => line.utf8() is none)
       else panic("some line isn't UTF-8")
@@ -81,9 +89,16 @@ fn check_charset(catalog: Catalog) {
 }
 
 fn parse_entries(text: Str) -> Catalog {
+  claim if succeeds { has_distinct_keys(result.entries) }
+
   lines = scan.LineIndex.new(text)
   var input = scan.new(text), catalog = Catalog { header: "", entries: [] }, keys = Set<Text>()
   loop {
+    invariant has_distinct_keys(catalog.entries)
+    invariant every entry in catalog.entries {
+      any key in keys { key == key_of(entry) }
+    }
+
     flags = parse_comments(edit input)
     if input.is_at_end() { return catalog }
 
