@@ -91,6 +91,11 @@ fn check_charset(catalog: Catalog) {
 fn parse_entries(text: Str) -> Catalog {
   claim if succeeds { has_distinct_keys(result.entries) }
 
+  // Each entry gets the flags of the comments that were read just before it.
+  claim before parse_entry(_, _, given) {
+    last comments.flags_in(_) returned found and given == found
+  }
+
   lines = scan.LineIndex.new(text)
   var input = scan.new(text), catalog = Catalog { header: "", entries: [] }, keys = Set<Text>()
   loop {
@@ -125,6 +130,8 @@ fn parse_comments(edit input: scan.Scanner) -> List<Text> {
 }
 
 fn parse_entry(edit input: scan.Scanner, line: Int, take flags: List<Text>) -> Entry {
+  claim if succeeds { result.flags == old flags }
+
   context = parse_field(edit input, "msgctxt")
   source = parse_field(edit input, "msgid") else fail input.error("expected msgid")
   source_plural = parse_field(edit input, "msgid_plural")
