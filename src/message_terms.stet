@@ -1,0 +1,139 @@
+// What the claims about a message mean. None of this is built.
+part of message
+
+// ICU shows the translation's own text and placeholders.
+pub spec fn keeps_plain_wording(text: Text, entry: Entry, options: Options) -> Bool {
+  source_of(entry, options) returns source
+    and entry.forms.get(0) is some(form)
+    and shows_form(text, form, source, :alone)
+}
+
+// At every checked count, ICU takes a branch that shows the form that the old formula picks.
+pub spec fn keeps_plural_wording(
+  text: Text,
+  entry: Entry,
+  survey: Survey,
+  options: Options,
+) -> Bool {
+  source_of(entry, options) returns source
+    and branches_in(text, source.count_name) is some(branches)
+    and every count in 0..survey.limits.max_count + 1 {
+      pick_for(survey.formula, survey.rules, count) is some(pick)
+        and entry.forms.get(pick.form) is some(form)
+        and branch_for(branches, count, pick.category) is some(branch)
+        and shows_form(branch.message, form, source, :in_plural(source.count))
+    }
+}
+
+spec fn shows_form(message: [u8], form: Text, source: Source, place: Place) -> Bool {
+  source.syntax.parse(form) returns parsed
+    and parsed.with_integers(source.integers) returns _
+    and shows(
+      message,
+      place is :in_plural(_),
+      icu.pieces_of(parsed.with_integers(source.integers), place),
+    )
+}
+
+// There's no reason to leave the entry out. `survey` is only used for a plural one.
+pub spec fn is_convertible(entry: Entry, survey: Survey?, options: Options) -> Bool {
+  source_of(entry, options) returns source
+    and if entry.source_plural is none {
+      entry.forms.get(0) is some(form) and is_usable(form, source)
+    } else {
+      survey is some(surveyed)
+        and is_finished(entry, surveyed)
+        and (every pick, _ in surveyed.groups { is_usable(entry.forms[pick.form], source) })
+        and every category: Category {
+          any form: Text {
+            misfits(surveyed, entry.forms, category, form) <= surveyed.limits.max_exceptions
+          }
+        }
+    }
+}
+
+spec fn is_finished(entry: Entry, survey: Survey) -> Bool {
+  entry.forms.get(0) is some(first) and first.size > 0 and every pick, _ in survey.groups {
+    entry.forms.get(pick.form) is some(form) and form.size > 0
+  }
+}
+
+// Each placeholder is one of the source text's, and none shows a decimal as text.
+spec fn is_usable(form: Text, source: Source) -> Bool {
+  source.syntax.parse(form) returns wording and every part in wording.parts {
+    used = part.placeholder
+    (any offered in source.offered {
+      offered.argument == used.argument and kind_of(offered.style) == kind_of(used.style)
+    })
+      and (used.style is not :text
+        or source.integers.has(used.argument)
+        or every offered in source.offered {
+          offered.argument != used.argument or offered.style is not :decimal(_, _)
+        })
+  }
+}
+
+spec fn kind_of(style: Style) -> Style {
+  match style {
+    :text => :text
+    :integer(_) => :integer(false)
+    :decimal(_, _) => :decimal(0, false)
+  }
+}
+
+spec fn has_distinct_names(placeholders: [Placeholder]) -> Bool {
+  every one in placeholders {
+    every other in placeholders {
+      if one.argument is :position(position) and other.argument is :named(name) {
+        name != "arg" + signed_decimal(position)
+      }
+    }
+  }
+}
+
+spec fn names_number(reason: [u8], problem: TooManyExceptions) -> Bool {
+  (
+    "category "
+      + problem.category.name
+      + " would need "
+      + decimal_with_commas(problem.needed)
+      + " exception"
+  ).is_prefix_of(reason)
+}
+
+// Forms that were the same are still the same.
+spec fn keeps_likeness(forms: [Text], wordings: [Text], survey: Survey) -> Bool {
+  every one, _ in survey.groups {
+    every other, _ in survey.groups {
+      if forms.get(one.form) == forms.get(other.form) {
+        wordings.get(one.form) == wordings.get(other.form)
+      }
+    }
+  }
+}
+
+// Converting the forms can make more of them alike, but never fewer, so it adds no exceptions.
+proof fn needs_no_more(
+  forms: [Text],
+  wordings: [Text],
+  survey: Survey,
+  category: Category,
+  form: Text,
+  least: Int,
+) {
+  require keeps_likeness(forms, wordings, survey)
+  require every pick, _ in survey.groups { pick.form < wordings.size }
+  require every wording: Text { least <= misfits(survey, wordings, category, wording) }
+  claim least <= misfits(survey, forms, category, form)
+
+  entries = survey.groups.entry_list()
+  wording = if entries.first_where(entry => forms.get(entry.key.form) == form) is some(found) {
+    wordings[found.key.form]
+  } else {
+    form
+  }
+
+  prove least <= misfits(survey, wordings, category, wording)
+  groups_add_up(survey, pick => pick.category == category and wordings.get(pick.form) != wording)
+  groups_add_up(survey, pick => pick.category == category and forms.get(pick.form) != form)
+}
