@@ -35,6 +35,7 @@ pub fn flags_in(lines: [Str]) -> List<Text> {
 
   var flags = List<Text>()
   for index, line in lines {
+    // Only an obsolete entry takes a flag away.
     invariant every at in 0..index {
       if says_fuzzy(lines[at])
           and every later in at + 1..index { not lines[later].starts_with("#~") } {

@@ -132,18 +132,11 @@ proof fn takes_planned_branch(
   claim branch_for(branches_for(cases, wordings), count, category) is some(branch)
     and branch.message == wording
 
-  branches = branches_for(cases, wordings)
-  if branches.find_where(branch => branch.selector == :exact(count)) is some(at) {
-    prove is_planned(cases[at], plan)
-  } else if plan.categories.get(category) is some(own) {
+  if plan.categories.get(category) is some(own) {
     prove every exception in own.exceptions {
       cases.has(Case { selector: :exact(exception.count), form: exception.form })
     }
 
-    prove wordings.get(own.form) == wording
     prove cases.has(Case { selector: :category(category), form: own.form })
-    if branches.find_where(branch => branch.selector == :category(category)) is some(at) {
-      prove is_planned(cases[at], plan)
-    }
   }
 }

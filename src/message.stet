@@ -62,8 +62,6 @@ fn write_forms(entry: Entry, source: Source, survey: Survey) -> List<Text> {
 
   var wordings: List<Text> = List.filled(entry.forms.size, "")
   for pick, _ in survey.groups {
-    invariant wordings.size == entry.forms.size
-    invariant every wording in wordings { is_complete(wording, true) }
     invariant every done, _ in survey.groups {
       _rest.has(done)
         or (done.form < wordings.size

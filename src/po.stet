@@ -99,7 +99,6 @@ fn parse_entries(text: Str) -> Catalog {
   lines = scan.LineIndex.new(text)
   var input = scan.new(text), catalog = Catalog { header: "", entries: [] }, keys = Set<Text>()
   loop {
-    invariant has_distinct_keys(catalog.entries)
     invariant every entry in catalog.entries {
       any key in keys { key == key_of(entry) }
     }

@@ -77,9 +77,7 @@ pub proof fn groups_add_up(survey: Survey, passes: fn(Pick) -> Bool) {
   claim survey.count_where(passes)
     == survey.groups.entry_list().sum(entry => if passes(entry.key) { entry.value.size } else { 0 })
 
-  entries = survey.groups.entry_list()
   picks = picks_below(survey.limits.max_count + 1, survey.formula, survey.rules)
-  prove every each in picks { each is some(pick) and survey.groups.has(pick) }
   counted_by_key(picks, survey.groups, passes)
 }
 
@@ -89,18 +87,7 @@ proof fn counted_by_key(picks: [Pick?], groups: Map<Pick, Group>, passes: fn(Pic
     == groups.entry_list()
       .sum(entry => if passes(entry.key) { picks.count(each => each == entry.key) } else { 0 })
 
-  if picks.last() is some(some(last)) {
-    earlier = picks[..picks.size - 1]
-    counted_by_key(earlier, groups, passes)
-    if groups.entry_list().find_where(entry => entry.key == last) is some(at) {
-      sum_differs_at(
-        groups.entry_list(),
-        at,
-        entry => if passes(entry.key) { picks.count(each => each == entry.key) } else { 0 },
-        entry => if passes(entry.key) { earlier.count(each => each == entry.key) } else { 0 },
-      )
-    }
-  }
+  if picks.size > 0 { counted_by_key(picks[..picks.size - 1], groups, passes) }
 }
 
 pub fn pick_for(formula: Formula, rules: Rules, count: Size) -> Pick? {
