@@ -36,7 +36,7 @@ conditions that your new system uses.
 | `--max-exceptions N` | Allow N exceptions in each category of a message, and not 10. |
 | `--language CODE` | Use this in place of the catalog's Language header. |
 | `--unflagged plain\|printf\|brace` | Say how to read messages that have no format flag. |
-| `--separate-count` | Never take a placeholder to be the count, so that none becomes `#`. |
+| `--separate-count` | Don't guess which placeholder is the count, so that none becomes `#`. |
 
 It exits with 0 if every translation was carried over, 1 if some were left out, 2 for a mistake in
 the input, and 3 if it couldn't write.
@@ -58,20 +58,45 @@ became `#`. **It has to pass text for each plain placeholder,** such as `{year}`
 formatting would have shown it. Given the number 2027, ICU would show "2,027".
 
 ## What's proved, and what's tested
+The proofs start from the entries, formula, conditions and placeholders as they were read, and from
+a model of how ICU reads a message, in src/icu_model.stet. They don't rule out a crash.
+
 Proved:
-- At every checked count, the categories and exceptions that are chosen for a message give the
-  wording of the form that the old formula picks.
-- No category gets more exceptions than the limit. When one is reported, its two counts are both
-  checked ones in that category, and their forms are worded differently.
-- A stretch of text is quoted so that it reads back exactly, by a model of ICU's quoting rules.
-- Every message in the approved list was made from an entry with no fuzzy flag. Every translated
-  entry that was read is in the approved list, the drafts or the list of problems.
+- **The same wording.** At every checked count, the message that's written takes a branch that
+  shows the form which the old formula picks: its text exactly, and each of its placeholders in its
+  place, under its new name. The same holds for a message with no plural. No two placeholders of
+  the source text get one name. Which one is the count is a guess, and is only tested.
+- **Exceptions.** No category gets more than the limit, and the message has none but those chosen.
+  A category is only reported if no choice of wording would fit. The number in the reason is the
+  true one, and the two counts that are chosen for it are checked ones in that category, whose
+  forms are worded differently. Printing those two counts is only tested.
+- **Nothing is lost, or left out without cause.** Every translated entry is written under its key,
+  or else is in the list of problems. It's only there if its syntax is unknown, a placeholder can't
+  be read or doesn't suit the source text, a form is missing or empty, or a category needs too many
+  exceptions.
+- **Drafts.** An entry is a draft if a `#,` line among its comments has the word fuzzy, unless an
+  obsolete line comes between the two. No draft's key is among the approved messages. Telling which
+  comment lines are an entry's, other ways to write the flag, and obsolete lines are only tested.
+- **Files.** A language's file is JSON with just its approved messages, and its drafts only go to
+  the drafts folder. A run that succeeds has saved both. Nothing is saved until every catalog has
+  been converted. How the two paths are spelled is only tested.
+
+Checked on every run, and proved to come before each save: the output isn't one of the inputs.
 
 Only tested:
-- Reading PO files and their flags, and reading and evaluating formulas and conditions.
-- Converting placeholders, spelling out the chosen categories and exceptions as an ICU message,
-  printing the report, and saving each list to the right file without touching an input.
-- That a category is only reported when no choice of wording would fit the limit, which is compared
-  with a brute-force search.
-- The whole conversion: test/reference.py compares what gettext shows before with what the real ICU
-  shows after. It's skipped on a machine without them.
+- Reading PO files, reading and evaluating formulas and conditions, and finding a language's rules.
+- Telling a message's syntax, and reading its placeholders.
+- Passing the options on, printing the report, and the exit codes.
+- That the real ICU agrees with the model, and how it formats a number.
+- That a crash or a failing disk leaves the approved file whole, and that links can't mix up files.
+
+Three tests try the whole conversion:
+- src/main.tests runs the command on drawn catalogs and rules, and shows the messages with a small
+  ICU formatter of its own. It needs no other tools.
+- test/reference.py compares what gettext, printf and Python show before with what the real ICU
+  shows after. It's skipped without msgfmt, g++ and ICU's headers.
+- test/drafts.py compares the approved messages with those that msgfmt ships, for many arrangements
+  of flags, comments and obsolete entries. It's skipped without msgfmt.
+
+Nothing can check that the app passes text for plain placeholders, or that the rules file has the
+conditions that the new system really uses.
