@@ -64,8 +64,8 @@ a model of how ICU reads a message, in src/icu_model.stet. They don't rule out a
 Proved:
 - **The same wording.** At every checked count, the message that's written takes a branch that
   shows the form which the old formula picks: its text exactly, and each of its placeholders in its
-  place, under its new name. The same holds for a message with no plural. No two placeholders of
-  the source text get one name. Which one is the count is a guess, and is only tested.
+  place, under its new name. The same holds for a message with no plural. No two values that a
+  translation may use get one name. Which one is the count is a guess, and is only tested.
 - **Exceptions.** No category gets more than the limit, and the message has none but those chosen.
   A category is only reported if no choice of wording would fit. The number in the reason is the
   true one, and the two counts that are chosen for it are checked ones in that category, whose

@@ -19,7 +19,7 @@ data Options {
   max_exceptions: Size = 10,    // the most for one category of one message
   language: Text?,              // use this in place of the Language header
   unflagged: Syntax?,           // how to read messages that have no format flag
-  separate_count: Bool,         // never take a placeholder to be the count
+  separate_count: Bool,         // don't guess which placeholder is the count
 } where not catalogs.is_empty(), "name at least one catalog"
 
 Options is cli.Cli {

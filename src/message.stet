@@ -13,7 +13,7 @@ import ./wording { Argument, Name, Placeholder, Style, Unconvertible, Wording }
 
 pub data Options {
   unflagged: Syntax? = none,
-  // Never takes a placeholder to be the count.
+  // Doesn't guess which placeholder is the count, so that none becomes `#`.
   separate_count: Bool = false,
 }
 
@@ -31,6 +31,15 @@ pub fn convert_plural(entry: Entry, survey: Survey, options: Options) -> Text {
   proved require entry.source_plural is not none
   claim if succeeds { keeps_plural_wording(result, entry, survey, options) }
   claim if fails { not is_convertible(entry, survey, options) }
+
+  // What's written is the plan that was made, so it has no more exceptions than that.
+  claim if succeeds {
+    any plan.make(used, _) returned made {
+      used.limits == survey.limits and any icu.write_plural(_, given, _) returned text {
+        identical(given, made) and text == result
+      }
+    }
+  }
 
   check_forms(entry, survey)
   source = source_of(entry, options)
