@@ -74,6 +74,22 @@ test "the options reach every catalog" with scenarios {
   })
 }
 
+test "a number that isn't the count keeps its own value" with scenarios {
+  with_tool(() => {
+    write_file(
+      "en.po",
+      `msgid "Line %d has an error" msgid_plural "Line %d has errors" msgstr[0] "%d" msgstr[1] "b"`
+        + `msgid "%(count)s of %(all)d" msgid_plural "b" msgstr[0] "%(count)s" msgstr[1] "b"`,
+    )
+
+    expect run_command("en.po {usual} --language en").exit_code == 0
+    expect saved("out/en.json").values() == [
+      `{count, plural, one {{arg1, number, ::group-off}} other {b}}`,
+      `{count_, plural, one {{count}} other {b}}`,
+    ]
+  })
+}
+
 test "a mistake in any input changes no output" with scenarios {
   with_tool(() => {
     write_file("bad.po", "\nmsgid")
