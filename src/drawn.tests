@@ -109,10 +109,11 @@ pub fn Entry.fewest_exceptions(self, rows: [Row], category: Int) -> Int {
 
 const who = `O'{#}`
 
-pub fn Entry.shown_before(self, rows: [Row], count: Int) -> Text {
+// `number` is the value of the placeholder that looks like the count.
+pub fn Entry.shown_before(self, rows: [Row], count: Int, number: Int) -> Text {
   @pieces(if @is_plural { rows[count].form } else { 0 })
     .map(piece => match piece {
-      :count => "{count}"
+      :count => "{number}"
       :who => "{who}"
       :size => "0.5"
       :percent => "%"
@@ -121,8 +122,7 @@ pub fn Entry.shown_before(self, rows: [Row], count: Int) -> Text {
     .join("")
 }
 
-// In a plural message, the count's placeholder has to have become #.
-pub fn Entry.new_call(self, rows: [Row], count: Int) -> Call {
+pub fn Entry.new_call(self, rows: [Row], count: Int, number: Int) -> Call {
   names = match @format {
     :c => ("arg1", "arg2, number, ::group-off", "arg3")
     :python => ("who", "count, number, ::group-off", "size")
@@ -131,7 +131,8 @@ pub fn Entry.new_call(self, rows: [Row], count: Int) -> Call {
 
   var values = Map<Text, Text>()
   values[names.0] = who
-  if not @is_plural { values[names.1] = "{count}" }
+  values[names.1] = "{number}"
   values["{names.2}, number, ::.0 group-off"] = "0.5"
-  Call { count, category: categories[rows[count].category], values }
+  count_name = if @format is :c { "count" } else { "count_" }
+  Call { count_name, count, category: categories[rows[count].category], values }
 }

@@ -3,7 +3,7 @@
 import scan
 
 // What the app passes. The values are already formatted, and each has a name and its ICU style.
-pub data Call { count: Int, category: Text, values: Map<Text, Text> }
+pub data Call { count_name: Text, count: Int, category: Text, values: Map<Text, Text> }
 
 pub fn show(message: Str, call: Call) -> Text {
   var input = scan.new(message)
@@ -40,7 +40,7 @@ fn eat_quoted(edit input: scan.Scanner) -> Text {
 }
 
 fn show_argument(edit input: scan.Scanner, call: Call) -> Text {
-  shown: Text = if input.eat("count, plural,") {
+  shown: Text = if input.eat("{call.count_name}, plural,") {
     show_plural(edit input, call)
   } else {
     call.values.get(input.eat_until('}')) else panic("the app passes no such value")

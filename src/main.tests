@@ -160,6 +160,7 @@ test "a drawn catalog shows the same wording afterward, and only what must be is
   entries: Entries,
   rows: [Row; 9],
   limit: Small,
+  number: Int,
 ) with scenarios {
   with_tool(() => {
     write_file("xx.po", drawn.catalog_for(entries, rows))
@@ -184,8 +185,8 @@ test "a drawn catalog shows the same wording afterward, and only what must be is
         text = (if entry.is_fuzzy { drafts } else { approved }).get(entry.key(index))
           else panic("it isn't in its catalog")
         for count in 0..rows.size {
-          expect icu_reader.show(text, entry.new_call(rows, count))
-            == entry.shown_before(rows, count)
+          expect icu_reader.show(text, entry.new_call(rows, count, number))
+            == entry.shown_before(rows, count, number)
         }
       }
     }

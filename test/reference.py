@@ -215,8 +215,7 @@ def compare(language, form_count, formula, separates_count):
         assert (message.key in approved) == (message.look_up(shipped, 1) != message.source), message
         call, converted = message.call, approved.get(message.key) or drafts[message.key]
         has_hash = message.is_plural and call.becomes_hash is not None and not separates_count
-        # A # has thousands separators, which the old number didn't.
-        for count in [n for n in COUNTS if not has_hash or n < 1000] if message.is_plural else [5]:
+        for count in COUNTS if message.is_plural else [5]:
             requests.append((converted, call.new_values(count, has_hash)))
             expected.append(call.show_old(message.look_up(old, count), count))
 
