@@ -7,18 +7,18 @@
   10 in one category of one message. Options change both.
 - **Is a message that can't be carried over still written?** No. It's listed and left out, since a
   nearly right one would break rule 1.
-- **Is the way a number is written part of the wording?** It's taken not to be. `#` shows 1000 as
-  the language writes it, such as "1,000", where `%d` showed "1000". Other numbers stay ungrouped,
-  but ICU chooses their digits and decimal sign, and rounds them its own way.
+- **Is the way a number is written part of the wording?** It's taken not to be. Grouping and
+  decimal places are kept, but ICU chooses the digits ("١٢" in Egypt) and the decimal sign, and
+  rounds its own way: `%.2f` showed 2.675 as "2.67", and ICU shows "2.68". The alternative is to
+  make every number a plain placeholder, which the app would have to format.
 - **Can the app pass text for each plain placeholder?** It has to. `%s` and `{year}` take any value,
   a catalog doesn't say which, and no ICU placeholder shows both text and numbers unchanged: given
-  the number 2027, `{year}` shows "2.027" in German. Where the value must be a number, because it's
-  the count or the source text also shows it as an integer, it's written as an ungrouped one.
-- **Which placeholder is the count?** A PO file doesn't say. It's taken to be one named `count`, or
-  else the plural source text's only integer, provided that the singular lacks it, or follows it
-  with other words, or is the very same text with no other placeholder. That guesses wrong for
-  "Line %d has an error" and "Line %d has errors". `--separate-count` turns off both this and `#`,
-  though a placeholder named `count` still shows the count, since the app passes that by this name.
+  the number 2027, `{year}` shows "2.027" in German. Where the value must be a number, because
+  the source text also shows it as an integer, it's written as an ungrouped one.
+- **Which placeholder is the count?** A PO file doesn't say, so none is taken to be, and the app
+  passes the count separately. `--guess-count` gives shorter messages, but can break rule 5. It takes
+  one named `count`, or else the plural source text's only integer, provided that the singular lacks
+  it, or follows it with other words, or is the very same text with no other placeholder.
 
 ## Rules that must always hold
 1. At every whole count in the checked range, a converted message shows the wording it showed before.

@@ -22,7 +22,7 @@ Drafts, which gettext calls fuzzy, go to tmp/new/drafts/ru.json. The approved me
 tmp/new/ru.json:
 
     {
-      "%d file": "{count, plural, =1 {Один файл} one {# файл} few {# файла} many {# файлов} other {# файлов}}",
+      "%d file": "{count, plural, =1 {Один файл} one {{arg1, number, ::group-off} файл} few {…} many {…} other {…}}",
       "Hello, %s!": "Привет, {arg1}!"
     }
 
@@ -36,7 +36,7 @@ conditions that your new system uses.
 | `--max-exceptions N` | Allow N exceptions in each category of a message, and not 10. |
 | `--language CODE` | Use this in place of the catalog's Language header. |
 | `--unflagged plain\|printf\|brace` | Say how to read messages that have no format flag. |
-| `--separate-count` | Don't guess which placeholder is the count, so that none becomes `#`. |
+| `--guess-count` | Write `#` for the placeholder that seems to be the count. Check the result by hand: the guess is wrong for "Line %d has errors", and `#` shows 1000 as "1,000". |
 
 It exits with 0 if every translation was carried over, 1 if some were left out, 2 for a mistake in
 the input, and 3 if it couldn't write.
@@ -48,13 +48,15 @@ It reads c, objc, php, javascript, python and python-brace formats.
 |-|-|
 | `%s`, `%2$s`, `%(who)s` | `{arg1}`, `{arg2}`, `{who}` |
 | `{}`, `{1}`, `{who}` | `{arg1}`, `{arg2}`, `{who}` |
-| `%d` that shows the count | `#` |
-| any other `%d`, or a `%s` of the same value | `{arg1, number, ::group-off}` |
+| `%d`, or a `%s` of the same value | `{arg1, number, ::group-off}` |
 | `%.2f` | `{arg1, number, ::.00 group-off}` |
 | `%5d`, `%x`, `%.3s`, `{a.b}` and the like | none, so the message is listed |
 
-The app passes a plural message's count as `count`, or by its old name if a named placeholder
-became `#`. **It has to pass text for each plain placeholder,** such as `{year}`, as the old
+The app passes a plural message's count as `count`, as well as each placeholder's value. If the
+source text has a placeholder of that name, the count is `count_`. With `--guess-count`, a named
+placeholder that became `#` gives the count its name.
+
+**The app has to pass text for each plain placeholder,** such as `{year}`, as the old
 formatting would have shown it. Given the number 2027, ICU would show "2,027".
 
 ## What's proved, and what's tested
@@ -65,7 +67,8 @@ Proved:
 - **The same wording.** At every checked count, the message that's written takes a branch that
   shows the form which the old formula picks: its text exactly, and each of its placeholders in its
   place, under its new name. The same holds for a message with no plural. No two values that a
-  translation may use get one name. Which one is the count is a guess, and is only tested.
+  translation may use get one name. No placeholder becomes `#`, and no named one shares the count's
+  name, unless you ask for `--guess-count`. That guess is only tested.
 - **Exceptions.** No category gets more than the limit, and the message has none but those chosen.
   A category is only reported if no choice of wording would fit. The number in the reason is the
   true one, and the two counts that are chosen for it are checked ones in that category, whose

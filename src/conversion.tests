@@ -18,7 +18,10 @@ test "each entry ends up in one place" {
   expect conversion.approved == [Message { key: "Open", text: "Öffnen" }]
   expect conversion.drafts == [
     Message { key: "door\u{4}Open", text: "Offen" },
-    Message { key: "a file", text: `{count, plural, one {eine Datei} other {# Dateien}}` },
+    Message {
+      key: "a file",
+      text: `{count, plural, one {eine Datei} other {{arg1, number, ::group-off} Dateien}}`,
+    },
   ]
   expect conversion.problems.map(problem => problem.entry.line) == [7]
   expect conversion.untranslated == 1

@@ -109,11 +109,11 @@ pub fn Entry.fewest_exceptions(self, rows: [Row], category: Int) -> Int {
 
 const who = `O'{#}`
 
-// `number` is the value of the placeholder that looks like the count.
-pub fn Entry.shown_before(self, rows: [Row], count: Int, number: Int) -> Text {
+// `number` is the value of the placeholder that looks like the count, or none if it is the count.
+pub fn Entry.shown_before(self, rows: [Row], count: Int, number: Int?) -> Text {
   @pieces(if @is_plural { rows[count].form } else { 0 })
     .map(piece => match piece {
-      :count => "{number}"
+      :count => "{number else count}"
       :who => "{who}"
       :size => "0.5"
       :percent => "%"
@@ -122,7 +122,8 @@ pub fn Entry.shown_before(self, rows: [Row], count: Int, number: Int) -> Text {
     .join("")
 }
 
-pub fn Entry.new_call(self, rows: [Row], count: Int, number: Int) -> Call {
+// With no `number`, a plural message's placeholder has to have become #.
+pub fn Entry.new_call(self, rows: [Row], count: Int, number: Int?) -> Call {
   names = match @format {
     :c => ("arg1", "arg2, number, ::group-off", "arg3")
     :python => ("who", "count, number, ::group-off", "size")
@@ -131,8 +132,8 @@ pub fn Entry.new_call(self, rows: [Row], count: Int, number: Int) -> Call {
 
   var values = Map<Text, Text>()
   values[names.0] = who
-  values[names.1] = "{number}"
+  if number is not none or not @is_plural { values[names.1] = "{number else count}" }
   values["{names.2}, number, ::.0 group-off"] = "0.5"
-  count_name = if @format is :c { "count" } else { "count_" }
+  count_name = if @format is :c or number is none { "count" } else { "count_" }
   Call { count_name, count, category: categories[rows[count].category], values }
 }

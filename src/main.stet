@@ -19,7 +19,7 @@ data Options {
   max_exceptions: Size = 10,    // the most for one category of one message
   language: Text?,              // use this in place of the Language header
   unflagged: Syntax?,           // how to read messages that have no format flag
-  separate_count: Bool,         // don't guess which placeholder is the count
+  guess_count: Bool,            // write # for the placeholder that seems to be the count
 } where not catalogs.is_empty(), "name at least one catalog"
 
 Options is cli.Cli {
@@ -68,10 +68,7 @@ fn read_settings(options: Options) -> Settings {
     },
     language: options.language,
     limits: Limits { max_count: options.max_count, max_exceptions: options.max_exceptions },
-    options: message.Options {
-      unflagged: options.unflagged,
-      separate_count: options.separate_count,
-    },
+    options: message.Options { unflagged: options.unflagged, guess_count: options.guess_count },
   }
 }
 

@@ -12,7 +12,11 @@ const french = """
   msgid "Today" msgstr "Aujourd'hui"
   """
 
-const french_message = `{count, plural, =0 {# fichiers} one {# fichier} other {# fichiers}}`
+const arg1 = `{arg1, number, ::group-off}`
+
+const french_message: Text =
+  "\{count, plural, =0 \{{arg1} fichiers} one \{{arg1} fichier} other \{{arg1} fichiers}}"
+
 const japanese = `msgid "" msgstr "Language: ja" msgid "{who}" msgstr "{who}さん"`
 const usual = "--rules rules.json --out out --max-count 100"
 
@@ -67,10 +71,9 @@ test "the options reach every catalog" with scenarios {
     expect run_command("fr.po ja.po {usual} --unflagged brace").exit_code == 0
     expect read_file("out/ja.json") == only(`{who}`, `{who}さん`)
 
-    expect run_command("fr.po {usual} --language en --separate-count").exit_code == 0
-    number = `{arg1, number, ::group-off}`
+    expect run_command("fr.po {usual} --language en --guess-count").exit_code == 0
     expect read_file("out/en.json")
-      == only("%d file", "\{count, plural, one \{{number} fichier} other \{{number} fichiers}}")
+      == only("%d file", `{count, plural, one {# fichier} other {# fichiers}}`)
   })
 }
 
@@ -160,12 +163,13 @@ test "a drawn catalog shows the same wording afterward, and only what must be is
   entries: Entries,
   rows: [Row; 9],
   limit: Small,
-  number: Int,
+  number: Int?,  // If this is none, the number is the count, and the command is told to guess so.
 ) with scenarios {
   with_tool(() => {
     write_file("xx.po", drawn.catalog_for(entries, rows))
     write_file("xx.json", drawn.rules_for(rows))
-    result = run_command("xx.po --rules xx.json --out out --max-count 8 --max-exceptions {limit}")
+    options = "--max-exceptions {limit}{if number is none { " --guess-count" } else { "" }}"
+    result = run_command("xx.po --rules xx.json --out out --max-count 8 {options}")
     (approved, drafts) = (saved("out/xx.json"), saved("out/drafts/xx.json"))
 
     var written = 0, left_out = 0

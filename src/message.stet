@@ -13,8 +13,8 @@ import ./wording { Argument, Name, Placeholder, Style, Unconvertible, Wording }
 
 pub data Options {
   unflagged: Syntax? = none,
-  // Doesn't guess which placeholder is the count, so that none becomes `#`.
-  separate_count: Bool = false,
+  // Guesses which placeholder is the count, and writes it as `#`.
+  guess_count: Bool = false,
 }
 
 pub data Unfaithful { reason: Text }

@@ -18,6 +18,10 @@ fn plural(
   convert_plural(entry, survey_of(header, language), options)
 }
 
+fn guessed(sources: Str, forms: Str) -> Text {
+  plural(sources, forms, options: Options { guess_count: true })
+}
+
 test "a plain message may reorder or drop the source's placeholders" {
   expect plain("%s likes %s", "%2$s plaît à %1$s") == `{arg2} plaît à {arg1}`
   expect plain("Hello %s", "C'est #1") == "C''est #1"
@@ -58,13 +62,13 @@ test "a message whose syntax is in doubt is refused, with advice" {
   }
 }
 
-test "the count's placeholder becomes #" {
-  expect plural("%s: %d file|%s: %d files", "%s: one|%s: #%d")
+test "the count's placeholder becomes # if the user asks for a guess" {
+  expect guessed("%s: %d file|%s: %d files", "%s: one|%s: #%d")
     == `{count, plural, one {{arg1}: one} other {{arg1}: '#'#}}`
-  expect plural("a file|%(n)d files", "%(n)d a|%(n)d b") == `{n, plural, one {# a} other {# b}}`
-  expect plural("%(count)s/%(of)d|%(count)s/%(of)d", "%(count)s|b")
+  expect guessed("a file|%(n)d files", "%(n)d a|%(n)d b") == `{n, plural, one {# a} other {# b}}`
+  expect guessed("%(count)s/%(of)d|%(count)s/%(of)d", "%(count)s|b")
     == `{count, plural, one {#} other {b}}`
-  expect plural("%d more|%d more", "%d a|%d b") == `{count, plural, one {# a} other {# b}}`
+  expect guessed("%d more|%d more", "%d a|%d b") == `{count, plural, one {# a} other {# b}}`
 }
 
 test "a number that may not be the count stays an argument" {
@@ -73,20 +77,19 @@ test "a number that may not be the count stays an argument" {
     "%d of %d file|%d of %d files",
     "%d: %s file|%d: %s files",
   )
-  expect plural(sources, "%d|b") == `{count, plural, one {{arg1, number, ::group-off}} other {b}}`
-  expect plural("%d file|%d files", "%d|b", options: Options { separate_count: true })
+  expect guessed(sources, "%d|b") == `{count, plural, one {{arg1, number, ::group-off}} other {b}}`
+  expect plural("%d file|%d files", "%d|b")
     == `{count, plural, one {{arg1, number, ::group-off}} other {b}}`
 }
 
 test "a value that the app has to pass as a number stays ungrouped where it was shown as text" {
   expect plain("%(year)s %(year)d", "%(year)s") == `{year, number, ::group-off}`
+}
 
-  count = `{count, plural, one {{count, number, ::group-off}} other {b}}`
-  expect plural("%(count)s file|files", "%(count)s|b") == count
-  expect plural("%(count)s a|%(count)s b", "%(count)s|b", options: Options { separate_count: true })
-    == count
-
-  // Outside a plural message, `count` is a name like any other.
+test "`count` is a name like any other, and the real count gives way to it" {
+  expect plural(each("%(count)s file|files", "%(count)s a|%(count)s b"), "%(count)s|b")
+    == `{count_, plural, one {{count}} other {b}}`
+  expect plural("%(count_)s|%(count)s", "a|b") == `{count__, plural, one {a} other {b}}`
   expect plain("%(count)s", "%(count)s") == `{count}`
 }
 
@@ -110,7 +113,7 @@ test "too many exceptions are explained by two counts" {
 
 test "forms that only differ in how a placeholder is spelled are the same wording" {
   expect plural("%d a|%d b", "%d x|%1$d x|%i x", russian_header, "ja")
-    == `{count, plural, other {# x}}`
+    == `{count, plural, other {{arg1, number, ::group-off} x}}`
 }
 
 test "an unfinished translation is refused" {

@@ -16,7 +16,12 @@ pub data Source {
 pub fn source_of(entry: Entry, options: Options) -> Source {
   claim if succeeds { result.syntax == syntax.of(entry, options.unflagged) }
   claim if succeeds { has_distinct_names(result.offered) }
-  claim if succeeds and options.separate_count { result.count is none }
+
+  // Unless the user asks for a guess, no placeholder is taken for the count or shares its name.
+  claim if succeeds and not options.guess_count {
+    result.count is none
+      and every offered in result.offered { offered.argument != :named(result.count_name) }
+  }
 
   // It offers all of the plural source text's placeholders, or a plain one's, and invents none.
   claim if succeeds {
@@ -54,8 +59,8 @@ pub fn source_of(entry: Entry, options: Options) -> Source {
   offered = offered_placeholders(singular, plural)
   check_names(offered)
 
-  count = if options.separate_count { none } else { count_argument(singular, plural) }
-  count_name: Name = if count is some(:named(name)) { name } else { usual_count_name }
+  count = if options.guess_count { count_argument(singular, plural) } else { none }
+  count_name: Name = if count is some(:named(name)) { name } else { free_count_name(offered) }
   var integers = integers_in(offered)
   if entry.source_plural is not none { integers.push(:named(count_name)) }
 
@@ -63,6 +68,15 @@ pub fn source_of(entry: Entry, options: Options) -> Source {
 }
 
 const usual_count_name = "count"
+
+// Even a placeholder that's named count may show some other number.
+fn free_count_name(offered: [Placeholder]) -> Name {
+  claim every placeholder in offered { placeholder.argument != :named(result) }
+
+  var name: Name = usual_count_name
+  while offered.any(placeholder => placeholder.argument == :named(name)) { name = name + "_" }
+  name
+}
 
 fn syntax_of(entry: Entry, options: Options) -> Syntax {
   syntax.of(entry, options.unflagged) catch unknown {
@@ -105,8 +119,8 @@ fn check_names(offered: [Placeholder]) {
   }
 }
 
-// A catalog doesn't say which placeholder shows the count. In doubt this returns none, which is
-// always safe: the app then passes the count as an argument of its own.
+// A catalog doesn't say which placeholder shows the count. So this is only a guess, and it's wrong
+// for "Line %d has an error" and "Line %d has errors".
 fn count_argument(singular: Wording, plural: Wording) -> Argument? {
   named_count = Argument.named(usual_count_name)
   if plural.parts.any(part => part.placeholder.argument == named_count) { return named_count }

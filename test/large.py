@@ -25,7 +25,7 @@ converted = json.loads(Path("new/ru.json").read_bytes())
 assert len(converted) == MESSAGES + 2
 assert converted[f"%d thing {MESSAGES - 1}"] == (
     "{count, plural, =1 {# форма 3} one {# форма 0} few {# форма 1} many {# форма 2} other {# форма 2}}"
-)
+).replace("#", "{arg1, number, ::group-off}")
 
 # With a high enough limit, every count that differs is spelled out.
 convert(EXAMPLES / "fr.po", "--max-exceptions", "89999")

@@ -84,22 +84,22 @@ class Call:
         """Follows README.md, and passes nothing more than it asks for."""
         values = {name: str(value) if name in self.as_text else value for name, value in self.values_at(count).items()}
         if has_hash and not self.becomes_hash.startswith("arg"):
-            return values
+            return {**values, self.becomes_hash: count}
         if has_hash:
             del values[self.becomes_hash]
-        return {**values, "count": count}
+        return {**values, "count_" if "count" in values else "count": count}
 
 
-def named_call(syntax, placeholders):
+def named_call(syntax, placeholders, as_text=("year",)):
     source = " ".join(placeholders)
     values = {"count": COUNT, "who": WHO, "year": YEAR, "port": PORT, "size": SIZE}
-    return Call(syntax, source, source, placeholders, values, as_text=("year",), becomes_hash="count")
+    return Call(syntax, source, source, placeholders, values, as_text, becomes_hash="count")
 
 
 CALLS = [
     named_call(Percent, ["%(count)d", "%(count)s", "%(who)s", "%(year)s", "%(port)d", "%(port)s", "%(size).2f"]),
     named_call(Brace, ["{count:d}", "{count}", "{who}", "{year}", "{port:d}", "{port}", "{size:.2f}"]),
-    named_call(Percent, ["%(count)s", "%(who)s"]),
+    named_call(Percent, ["%(count)s", "%(who)s"], as_text=("count",)),
     # The count has to be inferred.
     Call(Percent, "a file of %(who)s", "%(n)d files of %(who)s", ["%(n)d", "%(who)s"],
          {"n": COUNT, "who": WHO}, becomes_hash="n"),
@@ -195,11 +195,11 @@ def load_with_gettext(*options):
         return gettext.GNUTranslations(file)
 
 
-def compare(language, form_count, formula, separates_count):
+def compare(language, form_count, formula, guesses_count):
     """Returns how many messages were converted, and how many were listed."""
     messages = write_catalog(language, form_count, formula)
     command = [os.environ["PROGRAM"], "old.po", "--rules", "rules.json", "--out", "new", "--max-count", "100000"]
-    run = subprocess.run(command + ["--separate-count"] * separates_count, stdout=subprocess.PIPE)
+    run = subprocess.run(command + ["--guess-count"] * guesses_count, stdout=subprocess.PIPE)
     approved = json.loads(Path(f"new/{language}.json").read_bytes())
     drafts = json.loads(Path(f"new/drafts/{language}.json").read_bytes())
     left_out = r'left out (?:draft )?"(.*?)"(?: \(context "(.*?)"\))?: category \w+ would need'
@@ -214,8 +214,9 @@ def compare(language, form_count, formula, separates_count):
             continue
         assert (message.key in approved) == (message.look_up(shipped, 1) != message.source), message
         call, converted = message.call, approved.get(message.key) or drafts[message.key]
-        has_hash = message.is_plural and call.becomes_hash is not None and not separates_count
-        for count in COUNTS if message.is_plural else [5]:
+        has_hash = message.is_plural and call.becomes_hash is not None and guesses_count
+        # The # that --guess-count writes has thousands separators, which the old number didn't.
+        for count in [n for n in COUNTS if not has_hash or n < 1000] if message.is_plural else [5]:
             requests.append((converted, call.new_values(count, has_hash)))
             expected.append(call.show_old(message.look_up(old, count), count))
 
@@ -233,10 +234,10 @@ assert format_with_icu("de", [("{year}", {"year": YEAR}), ("{year}", {"year": st
 
 random.seed(1)
 totals = [
-    compare(language, *formula, separates_count)
+    compare(language, *formula, guesses_count)
     for language in RULES
     for formula in FORMULAS
-    for separates_count in [False, True]
+    for guesses_count in [False, True]
 ]
 converted, listed = map(sum, zip(*totals))
 print(f"{converted} messages matched, and {listed} were listed")

@@ -23,6 +23,8 @@ expect_text() {
 expect_exit 1 ru.po fr.po --rules plurals.json --out new
 expect_text log 'fr.po: for counts 0 to 1000000, one is form 0 or 1, many is form 1, other is form 0 or 1'
 expect_text log 'would need 89,999 exceptions (the limit is 10): count 21 shows "%d fichier"'
+expect_text new/ru.json '{count, plural, =1 {Один файл} one {{arg1, number, ::group-off} файл} few {'
+expect_exit 0 ru.po --rules plurals.json --out new --guess-count
 expect_text new/ru.json '{count, plural, =1 {Один файл} one {# файл} few {# файла} many {# файлов} other {# файлов}}'
 expect_text new/drafts/ru.json '"Save": "Сохранить"'
 
