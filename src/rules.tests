@@ -24,6 +24,11 @@ test "a variety uses its own rules, or else its language's" {
   expect category(file, each("p", "ptx", "de_PT", ""), 0) is none
 }
 
+test "a charset in the language doesn't hide the variety" {
+  file = `{"pt": {"one": "i = 0..1"}, "pt-PT": {"one": "i = 1"}}`
+  expect category(file, "pt_PT.UTF-8", 0) == :other
+}
+
 test "conditions that overlap are refused at the count that they share" {
   file = `{"xx": {"one": "n = 1..2", "two": "n = 2"}}`
   expect category(file, "xx", 1) == :one
