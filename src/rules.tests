@@ -29,6 +29,26 @@ test "a charset in the language doesn't hide the variety" {
   expect category(file, "pt_PT.UTF-8", 0) == :other
 }
 
+test "a locale gets the closest rules that are listed, however it's spelled" (
+  is_listed: [Bool; 3],
+) {
+  // Each one's rules are known by the count that's `one`.
+  tags: List<Text> = ["sr", "sr-RS", "sr-RS-latin"]
+  listed = [0, 1, 2].filter(at => is_listed[at])
+  file = "\{" + listed.map(at => "\"{tags[at]}\": \{\"one\": \"n = {at}\"}").join(",") + "}"
+
+  depth = each(0..3)
+  var locale: Text = each("sr", "SR")
+  if depth >= 1 { locale += each("_RS", "-rs") }
+  locale += each("", ".utf8", ".UTF-8", ".ISO_8859-5")
+  if depth == 2 { locale += "@latin" }
+
+  match listed.last_where(at => at <= depth) {
+    some(closest) => { expect category(file, locale, closest) == :one }
+    none => { expect category(file, locale, 0) is none }
+  }
+}
+
 test "conditions that overlap are refused at the count that they share" {
   file = `{"xx": {"one": "n = 1..2", "two": "n = 2"}}`
   expect category(file, "xx", 1) == :one
