@@ -59,8 +59,9 @@ pub fn Rules.category_for(self, count: Size) -> Category {
   found
 }
 
+// Turns a locale such as sr_RS.UTF-8@latin into sr-rs-latin.
 fn comparable_tag(language: Str) -> Text {
-  language.lower_ascii().replace("_", "-").replace("@", "-")
+  language.split('@').map(part => "{part.cut('.').0}").join("-").lower_ascii().replace("_", "-")
 }
 
 fn parse_rules(language: Str, node: json.Node) -> Rules {
