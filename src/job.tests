@@ -59,3 +59,13 @@ test "a formula that's run into another header line isn't taken for the default"
     reason: "Plural-Forms: the header has a formula, but no line begins with this name",
   }
 }
+
+test "a formula isn't followed if gettext may have used another" {
+  header = each(
+    "Plural-Forms: nplurals = 2; plural = n > 1;",
+    "Plural-Forms: nplurals=2; plural=n>1;\nPlural-Forms: nplurals=2; plural=n!=1;",
+    "X-Old: nplurals=2; plural=n>1;\nPlural-Forms: nplurals=2; plural=n!=1;",
+  )
+
+  expect job("Language: en\n{header}") fails Failed { .. }
+}
