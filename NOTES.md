@@ -42,7 +42,8 @@
 - Two catalogs for one language are refused, since they'd share a file.
 - A catalog has to be UTF-8 or ASCII. One that defines a message twice is refused.
 - With no Plural-Forms header, the formula is gettext's default, `n != 1`. If the header has a
-  formula somewhere else, as after a missing line break, a catalog that needs it is refused.
+  formula somewhere else, as after a missing line break, a catalog that needs it is refused. So is
+  one with two different formulas, or with one that C's gettext ignored, as it does `plural = …`.
 - A variety such as pt_BR or sr@latin uses its language's rules unless it has its own. A charset,
   as in pt_PT.UTF-8, is ignored.
 - If a catalog has translated plural messages, it's a mistake in the input for its rules to be

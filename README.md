@@ -93,13 +93,15 @@ Only tested:
 - That the real ICU agrees with the model, and how it formats a number.
 - That a crash or a failing disk leaves the approved file whole, and that links can't mix up files.
 
-Three tests try the whole conversion:
+Four tests try the whole conversion:
 - src/main.tests runs the command on drawn catalogs and rules, and shows the messages with a small
   ICU formatter of its own. It needs no other tools.
 - test/reference.py compares what gettext, printf and Python show before with what the real ICU
   shows after. It's skipped without msgfmt, g++ and ICU's headers.
 - test/drafts.py compares the approved messages with those that msgfmt ships, for many arrangements
   of flags, comments and obsolete entries. It's skipped without msgfmt.
+- test/headers.py compares the formula that's used with C's and Python's gettext, for repeated and
+  misspelled headers. It's skipped without msgfmt and ngettext.
 
 Nothing can check that the app passes text for plain placeholders, or that the rules file has the
 conditions that the new system really uses.

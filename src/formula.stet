@@ -61,6 +61,17 @@ pub fn parse(header: Str) -> Formula {
   Formula { form_count, expression }
 }
 
+// C's gettext takes the first "nplurals=" and "plural=" anywhere in a catalog's header. Returns
+// none if it can't read them, and so uses the default.
+pub fn found_by_c(header: Str) -> Formula? {
+  var after_name = scan.new(try header.cut_text("nplurals=").1)
+  form_count = after_name.eat_word(digits)
+  expression = (try header.cut_text("plural=").1).cut('\n').0.cut(';').0
+  if expression.has('\r') { return none }
+
+  parse("nplurals={form_count}; plural={expression}") catch Invalid(_) { return none }
+}
+
 // Returns none if the formula divides by zero, or picks a form beyond nplurals.
 pub fn Formula.form_for(self, count: Size) -> Size? {
   form = try Size.of(try @expression.value(u64(count)))

@@ -1,7 +1,7 @@
 // Takes one old catalog from its bytes to its converted messages.
 import json
 import ./conversion { Conversion }
-import ./formula
+import ./formula { Formula }
 import ./message { Options }
 import ./po { Catalog }
 import ./rules { RulesFile }
@@ -92,10 +92,28 @@ fn plural_forms(catalog: Catalog) -> Text {
   formula.default_header
 }
 
-fn survey_of(catalog: Catalog, language: Str, settings: Settings) -> Survey {
-  old_rules = formula.parse(plural_forms(catalog)) catch e {
-    fail Failed { reason: "Plural-Forms: {e.reason}" }
+// Libraries look for the formula in different ways, so each has to find the same one.
+fn formula_of(catalog: Catalog) -> Formula {
+  stated = formula.parse(plural_forms(catalog))
+  for field in catalog.fields("Plural-Forms") {
+    // Python's takes the last line, but can't load the catalog at all if that one is broken.
+    other = formula.parse(field) catch formula.Invalid(_) { continue }
+    if other != stated {
+      fail formula.Invalid { reason: "the header has two different formulas" }
+    }
   }
+
+  if (formula.found_by_c(catalog.header) else formula.parse(formula.default_header)) != stated {
+    fail formula.Invalid {
+      reason: "C's gettext wouldn't use this formula; write it just once, as nplurals=N; plural=FORMULA;",
+    }
+  }
+
+  stated
+}
+
+fn survey_of(catalog: Catalog, language: Str, settings: Settings) -> Survey {
+  old_rules = formula_of(catalog) catch e { fail Failed { reason: "Plural-Forms: {e.reason}" } }
 
   new_rules = settings.rules.for_language(language)
     else fail Failed { reason: "the rules file has nothing for {language}" }

@@ -35,17 +35,21 @@ pub fn Entry.is_draft(self) -> Bool { @flags.has("fuzzy") }
 
 pub fn Entry.is_translated(self) -> Bool { @forms.any(form => not form.is_empty()) }
 
-// Returns a header field's value, or none if it's missing or blank.
-pub fn Catalog.field(self, name: Str) -> Str? {
+// Returns a header field's first value, or none if it's missing or blank.
+pub fn Catalog.field(self, name: Str) -> Str? { @fields(name).first() }
+
+// A header that was merged from several may repeat a field.
+pub fn Catalog.fields(self, name: Str) -> List<Str> {
+  var values = List<Str>()
   for line in @header.lines() {
     if line.cut(':') is (key, some(value))
         and key.trim().equals_no_case_ascii(name)
         and not value.is_blank() {
-      return value.trim()
+      values.push(value.trim())
     }
   }
 
-  none
+  values
 }
 
 pub spec fn has_distinct_keys(entries: [Entry]) -> Bool {
