@@ -62,6 +62,12 @@ test "a message whose syntax is in doubt is refused, with advice" {
   }
 }
 
+test "a placeholder isn't written as text for want of a flag" {
+  expect plain(`5% of {name}`, `5% von {name}`, ["no-python-format"]) fails Unfaithful { .. }
+  expect plain(`{0,number} files`, `{0,number} Dateien`) fails Unfaithful { .. }
+  expect plural("byte|bytes", "Byte|%3u Bytes") fails Unfaithful { .. }
+}
+
 test "the count's placeholder becomes # if the user asks for a guess" {
   expect guessed("%s: %d file|%s: %d files", "%s: one|%s: #%d")
     == `{count, plural, one {{arg1}: one} other {{arg1}: '#'#}}`
