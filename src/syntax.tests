@@ -39,3 +39,28 @@ test "a placeholder that's only in the translation isn't taken for text" {
   ) fails :unclear
   expect of(Entry { ..entry("50% off"), forms: ["%50 indirim"] }, none) == :plain
 }
+
+test "a placeholder is only taken for text if the user or a flag for its own syntax says so" {
+  is_brace = each(false, true)
+  placeholder: Text = if is_brace {
+    name = each("", "0", "n", "user-name", "$n", "größe", "имя")
+    style = each("", ":d", "!r", ",number", ", date, short", `, plural, other {#}`)
+    "\{{name}{style}}"
+  } else {
+    "%{each("", "1$", "(n)")}{each("", "3", "-3", "'", ".2")}{each("d", "lu", "x", "s")}"
+  }
+
+  (own, other) = if is_brace { ("python-brace", "c") } else { ("c", "python-brace") }
+  message = each(
+    entry(placeholder),
+    Entry { ..entry("a"), source_plural: placeholder },
+    Entry { ..entry("a"), source_plural: "b", forms: ["x", placeholder] },
+  )
+  chosen: Syntax = if is_brace { :brace } else { :printf }
+  expect of(Entry { ..message, flags: ["no-{own}-format"] }, each(none, chosen)) == :plain
+
+  undenied = Entry { ..message, flags: [each("no-wrap", "no-{other}-format")] }
+  expect of(undenied, chosen) == chosen
+  guessed = of(undenied, none) catch :unclear { return }
+  expect guessed == chosen
+}
