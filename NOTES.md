@@ -58,5 +58,6 @@
   type, or if either text has one with no equivalent. Showing a decimal as text has none.
 - A message is listed if two of its values would get one name, as `{0}` and `{arg1}` would.
 - With no format flag, a message is printf if its source text reads as that, and plain if nothing in
-  it looks like a placeholder. Otherwise it's listed. A `no-…-format` flag alone makes it plain.
+  it looks like a placeholder. Otherwise it's listed. A `no-…-format` flag makes text of its own
+  kind of placeholder, percents or braces, and says nothing about the other kind.
 - `<` isn't quoted, since it's plain text in ICU. FormatJS needs `ignoreTag` to read it that way.

@@ -15,6 +15,12 @@ table syntax_named(language: Str) -> Syntax? {
   else           => none
 }
 
+// The placeholders that a no-…-format flag says are only text.
+table syntax_denied(language: Str) -> Syntax {
+  "python-brace" or "perl-brace" or "java" or "csharp" or "c++" or "rust" or "sh" => :brace
+  else => :printf
+}
+
 pub fn Syntax.parse(self, text: Str) -> Wording {
   match self {
     :plain => Wording { start: text }
@@ -25,11 +31,11 @@ pub fn Syntax.parse(self, text: Str) -> Wording {
 
 // `unflagged` is the user's choice for entries that have no format flag.
 pub fn of(entry: Entry, unflagged: Syntax?) -> Syntax {
-  var flagged: Syntax? = none, is_marked_plain = false
+  var flagged: Syntax? = none, denied = List<Syntax>()
   for flag in entry.flags {
     language = flag.strip_suffix("-format") else continue
-    if language.starts_with("no-") {
-      is_marked_plain = true
+    if language.strip_prefix("no-") is some(other) {
+      denied.push(syntax_denied(other))
       continue
     }
 
@@ -39,15 +45,15 @@ pub fn of(entry: Entry, unflagged: Syntax?) -> Syntax {
   }
 
   if flagged is some(syntax) { return syntax }
-  if is_marked_plain { return :plain }
 
-  unflagged else guess(entry)
+  chosen = unflagged else guess(entry, denied)
+  if denied.has(chosen) { :plain } else { chosen }
 }
 
 // Only the source text can make a message a printf one, since it shows what the app passes.
-fn guess(entry: Entry) -> Syntax {
+fn guess(entry: Entry, denied: [Syntax]) -> Syntax {
   sources: List<Text> = [entry.source, entry.source_plural else ""]
-  if sources.any(source => has_percent_placeholder(source)) {
+  if not denied.has(:printf) and sources.any(source => has_percent_placeholder(source)) {
     for source in sources {
       _ = percent_format.parse(source) catch Unconvertible(_) { fail Unknown.unclear }
     }
@@ -55,11 +61,15 @@ fn guess(entry: Entry) -> Syntax {
     return :printf
   }
 
-  // Many libraries fill in braces, each in its own way, and they're common as plain text too.
-  if sources.any(source => has_brace_placeholder(source)) { fail Unknown.unclear }
-
   // Translators sometimes turn "bytes" into "%u bytes", knowing that the app passes the count.
-  if entry.forms.any(form => is_printf(form)) { fail Unknown.unclear }
+  texts = if entry.source_plural is none { sources } else { sources + entry.forms }
+  has_percents =
+    texts.any(text => has_percent_placeholder(text)) or entry.forms.any(form => is_printf(form))
+  if has_percents and not denied.has(:printf) { fail Unknown.unclear }
+
+  // Many libraries fill in braces, each in its own way, and they're common as plain text too.
+  has_braces = texts.any(text => has_brace_placeholder(text))
+  if has_braces and not denied.has(:brace) { fail Unknown.unclear }
 
   :plain
 }
@@ -79,9 +89,19 @@ fn has_percent_placeholder(text: Str) -> Bool {
 
 const percent_modifiers = ascii_set("-+#.'*")
 
+const name_ends = ascii_set("}:!.[,")
+const argument_types: List<Text> = ["number", "date", "time", "plural", "select"]
+
+// A list of choices, such as {a,b} or {-a|-b}, is only text.
 fn has_brace_placeholder(text: Str) -> Bool {
   text.split_text(`{`)[1..].any(after => {
-    after.trim_start().trim_start_chars(wording.name_bytes).trim_start().get(0)
-      is some('}' | ':' | '!' | '.' | '[')
+    end = after.find_in(name_ends) else return false
+    name = after[..end].trim()
+    is_name = not name.starts_with("-")
+      and name.bytes.all(byte => wording.name_bytes.has(byte) or byte is '-' | '$' | 0x80..=0xff)
+    is_list = after[end] == ','
+      and name.parse_digits(10) is none
+      and not argument_types.any(word => after[end + 1..].trim_start().starts_with(word))
+    is_name and not is_list
   })
 }
