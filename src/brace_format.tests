@@ -35,3 +35,7 @@ test "what's malformed, or has no equivalent, is refused" {
   )
   expect parse(text) fails Unconvertible { .. }
 }
+
+test "a number that's only grouped keeps its decimals" {
+  expect converted(`{price:,}`) == `{price, number, ::precision-unlimited}`
+}
