@@ -226,11 +226,26 @@ def compare(language, form_count, formula, guesses_count):
     return len(approved) + len(drafts), len(listed)
 
 
+def compare_number_styles():
+    """Tries each style that Python has for a number, on each of these values that it takes."""
+    numbers = [0, -7, 1_234_567, 1234.56, -0.123456789]
+    styles = [f"{{x:{comma}{rest}}}" for comma in ["", ","] for rest in ["", "d", "f", ".0f", ".2f"] if comma + rest]
+    Path("old.po").write_text("".join(f'#, {Brace.flag}\nmsgid "{style}" msgstr "{style}"\n' for style in styles))
+    subprocess.run([os.environ["PROGRAM"], "old.po", "--rules", "rules.json", "--out", "new", "--language", "en"], check=True)
+    converted = json.loads(Path("new/en.json").read_bytes())
+    for style in styles:
+        values = [number for number in numbers if isinstance(number, int) or "d" not in style]
+        after = format_with_icu("en", [(converted[style], {"x": value}) for value in values])
+        assert after == [style.format(x=value) for value in values], (style, after)
+
+
 build_formatter()
 Path("rules.json").write_text(json.dumps(RULES))
 
 # This is why README.md tells the app to pass text for a plain placeholder.
 assert format_with_icu("de", [("{year}", {"year": YEAR}), ("{year}", {"year": str(YEAR)})]) == ["2.027", "2027"]
+
+compare_number_styles()
 
 random.seed(1)
 totals = [
