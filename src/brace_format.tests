@@ -13,7 +13,7 @@ test "a doubled brace is text, and so is a percent sign" {
 
 test "numbers keep their precision and grouping" {
   expect converted(`{n:d}`) == `{n, number, ::group-off}`
-  expect converted(each(`{n:,}`, `{n:,d}`)) == `{n, number, integer}`
+  expect converted(each(`{n:,}`, `{n:,d}`)) == `{n, number, ::precision-unlimited}`
   expect converted(`{n:.2f}`) == `{n, number, ::.00 group-off}`
   expect converted(`{n:,f}`) == `{n, number, ::.000000}`
 }

@@ -37,7 +37,7 @@ spec fn piece_of(placeholder: Placeholder, place: Place) -> Piece {
 spec fn spelling_of(style: Style) -> [u8] {
   match style {
     :text => []
-    :integer(true) => ", number, integer"
+    :integer(true) => ", number, ::precision-unlimited"
     :integer(false) => ", number, ::group-off"
     :decimal(0, true) => ", number, ::precision-integer"
     :decimal(0, false) => ", number, ::precision-integer group-off"
@@ -96,7 +96,8 @@ fn write_style(style: Style) -> Text {
 
   match style {
     :text => ""
-    :integer(true) => ", number, integer"
+    // Python's {x:,} takes a fraction too, which ICU's `integer` would round.
+    :integer(true) => ", number, ::precision-unlimited"
     :integer(false) => ", number, ::group-off"
     :decimal(places, is_grouped) => {
       precision = if places == 0 { "precision-integer" } else { "." + "0".repeat(places) }

@@ -26,7 +26,7 @@ test "text that was added in pieces is quoted as a whole" {
 test "each style of placeholder" {
   expect written(:text) == `{arg2}`
   expect written(:integer(false)) == `{arg2, number, ::group-off}`
-  expect written(:integer(true)) == `{arg2, number, integer}`
+  expect written(:integer(true)) == `{arg2, number, ::precision-unlimited}`
   expect written(:decimal(2, false)) == `{arg2, number, ::.00 group-off}`
   expect written(:decimal(0, true)) == `{arg2, number, ::precision-integer}`
 }

@@ -15,7 +15,7 @@ test "a doubled percent sign is one, and takes no argument" {
 test "numbers keep their precision and grouping" {
   expect converted(each("%d", "%i", "%lu", "%zu", "%lld", "%Id", "%<PRIu64>", "%1$d"))
     == `{arg1, number, ::group-off}`
-  expect converted("%'d") == `{arg1, number, integer}`
+  expect converted("%'d") == `{arg1, number, ::precision-unlimited}`
   expect converted("%f") == `{arg1, number, ::.000000 group-off}`
   expect converted("%'.1f") == `{arg1, number, ::.0}`
 }
