@@ -42,6 +42,11 @@ test "a placeholder with no equivalent is named" {
   expect plain("%d", "%02d") fails Unfaithful { reason: `the placeholder "%02d" has no equivalent` }
 }
 
+test "PHP's and JavaScript's placeholders aren't given C's meaning" {
+  expect plain("%f km", "%f km", ["javascript-format"]) fails Unfaithful { .. }
+  expect plain("%'.10f", "%'.10f", ["php-format"]) fails Unfaithful { .. }
+}
+
 test "two values never end up with one name" {
   clash = "two of its placeholders would both be called arg1"
   expect plain(`{0} {arg1}`, `{arg1} {0}`, ["python-brace-format"]) fails Unfaithful {
