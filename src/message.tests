@@ -47,6 +47,22 @@ test "PHP's and JavaScript's placeholders aren't given C's meaning" {
   expect plain("%'.10f", "%'.10f", ["php-format"]) fails Unfaithful { .. }
 }
 
+test "a printf placeholder is converted just where its language reads it as C does" {
+  (flag, as_in_c) = each(
+    ("c-format", "s d f .2f 'd 'f '.2f"),
+    ("php-format", "s d f .2f"),
+    ("javascript-format", "s d .2f"),
+  )
+  style = each("s", "d", "f", ".2f", "'d", "'f", "'.2f")
+  text = "{each("", "%%", "%%f %%'")}%{each("", "1$")}{style}"
+  flags: List<Text> = ["{each("", "possible-")}{flag}", each("no-wrap", "c-format")]
+  if as_in_c.words().has(style) {
+    expect plain(text, text, flags) == plain(text, text, ["c-format"])
+  } else {
+    expect plain(text, text, flags) fails Unfaithful { .. }
+  }
+}
+
 test "two values never end up with one name" {
   clash = "two of its placeholders would both be called arg1"
   expect plain(`{0} {arg1}`, `{arg1} {0}`, ["python-brace-format"]) fails Unfaithful {
