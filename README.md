@@ -51,7 +51,7 @@ It reads c, objc, php, javascript, python and python-brace formats.
 | `%d`, or a `%s` of the same value | `{arg1, number, ::group-off}` |
 | `%.2f` | `{arg1, number, ::.00 group-off}` |
 | `%'d`, `{:,}` | `{arg1, number, ::precision-unlimited}` |
-| `%5d`, `%x`, `%.3s`, `{a.b}` and the like | none, so the message is listed |
+| `%5d`, `%x`, `%.3s`, `{a.b}`, PHP's `%'`, JavaScript's `%f` and the like | none, so the message is listed |
 
 The app passes a plural message's count as `count`, as well as each placeholder's value. If the
 source text has a placeholder of that name, the count is `count_`. With `--guess-count`, a named

@@ -82,6 +82,7 @@ fn syntax_of(entry: Entry, options: Options) -> Syntax {
   syntax.of(entry, options.unflagged) catch unknown {
     reason = match unknown {
       :unsupported(flag) => "{flag} placeholders aren't supported"
+      :unlike_c(flag, start) => "{flag}'s %{start} has no equivalent"
       :conflicting => "its format flags contradict each other"
       :unclear =>
         "it has no format flag, and its placeholders are unclear; add a flag or use --unflagged"

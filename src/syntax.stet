@@ -6,13 +6,25 @@ import ./wording { Unconvertible, Wording }
 
 pub type Syntax = plain | printf | brace
 
-pub type Unknown = unsupported(flag: Text) | conflicting | unclear
+pub type Unknown =
+  | unsupported(flag: Text)
+  | unlike_c(flag: Text, start: Text)
+  | conflicting
+  | unclear
 
 // The part of a flag before "-format".
 table syntax_named(language: Str) -> Syntax? {
   "c" or "objc" or "php" or "javascript" or "python" => :printf
   "python-brace" => :brace
   else           => none
+}
+
+// Whether a placeholder that starts this way has another meaning than in C. In these languages '
+// chooses the padding, and JavaScript's %f doesn't show six decimals.
+table is_unlike_c(language: Str, start: Str) -> Bool {
+  "php" or "javascript" | "'" => true
+  "javascript"          | "f" => true
+  _                     | _   => false
 }
 
 // The placeholders that a no-…-format flag says are only text.
@@ -33,13 +45,17 @@ pub fn Syntax.parse(self, text: Str) -> Wording {
 pub fn of(entry: Entry, unflagged: Syntax?) -> Syntax {
   var flagged: Syntax? = none, denied = List<Syntax>()
   for flag in entry.flags {
-    language = flag.strip_suffix("-format") else continue
+    language = flag.trim_prefix("possible-").strip_suffix("-format") else continue
     if language.strip_prefix("no-") is some(other) {
       denied.push(syntax_denied(other))
       continue
     }
 
-    syntax = syntax_named(language.trim_prefix("possible-")) else fail Unknown.unsupported(flag)
+    syntax = syntax_named(language) else fail Unknown.unsupported(flag)
+    for form in entry.forms {
+      if start_unlike_c(language, form) is some(start) { fail Unknown.unlike_c(flag, start) }
+    }
+
     if flagged is some(other) and other != syntax { fail Unknown.conflicting }
     flagged = syntax
   }
@@ -48,6 +64,19 @@ pub fn of(entry: Entry, unflagged: Syntax?) -> Syntax {
 
   chosen = unflagged else guess(entry, denied)
   if denied.has(chosen) { :plain } else { chosen }
+}
+
+const position_bytes = ascii_set("0123456789$")
+
+fn start_unlike_c(language: Str, text: Str) -> Text? {
+  var rest = text
+  while rest.cut('%').1 is some(after) {
+    start = after.trim_start_chars(position_bytes).first_bytes(1)
+    if is_unlike_c(language, start) { return start }
+    rest = after.trim_prefix("%")
+  }
+
+  none
 }
 
 // Only the source text can make a message a printf one, since it shows what the app passes.
