@@ -4,7 +4,8 @@
 - **Which two systems?** The spec names neither. The old catalogs are taken to be gettext PO files,
   the new ones JSON files of ICU messages, and the conditions to be in CLDR's plural rule syntax.
 - **Which counts are checked, and how many exceptions are too many?** 0 to 1,000,000, and more than
-  10 in one category of one message. Options change both.
+  10 in one category of one message. Options change both. Should `--max-exceptions` have
+  a ceiling? It has none, so a limit in the thousands can allow a message that ICU4C can't load.
 - **Is a message that can't be carried over still written?** No. It's listed and left out, since a
   nearly right one would break rule 1.
 - **Is the way a number is written part of the wording?** It's taken not to be. Grouping and

@@ -39,7 +39,7 @@ conditions that your new system uses.
 | `--guess-count` | Write `#` for the placeholder that seems to be the count. Check the result by hand: the guess is wrong for "Line %d has errors", and `#` shows 1000 as "1,000". |
 
 It exits with 0 if every translation was carried over, 1 if some were left out, 2 for a mistake in
-the input, and 3 if it couldn't write.
+the input, 3 if it couldn't write a catalog, and 101 if it couldn't print the report.
 
 ## Placeholders
 It reads c, objc, php, javascript, python and python-brace formats.
@@ -51,14 +51,15 @@ It reads c, objc, php, javascript, python and python-brace formats.
 | `%d`, or a `%s` of the same value | `{arg1, number, ::group-off}` |
 | `%.2f` | `{arg1, number, ::.00 group-off}` |
 | `%'d`, `{:,}` | `{arg1, number, ::precision-unlimited}` |
-| `%5d`, `%x`, `%.3s`, `{a.b}`, PHP's `%'`, JavaScript's `%f` and the like | none, so the message is listed |
+| `%5d`, `%x`, `%.3s`, `{a.b}`, PHP's `%'`, JavaScript's `%'` or `%f`, and the like | none, so the message is listed |
 
 The app passes a plural message's count as `count`, as well as each placeholder's value. If the
 source text has a placeholder of that name, the count is `count_`. With `--guess-count`, a named
 placeholder that became `#` gives the count its name.
 
 **The app has to pass text for each plain placeholder,** such as `{year}`, as the old
-formatting would have shown it. Given the number 2027, ICU would show "2,027".
+formatting would have shown it. Given the number 2027, ICU would show "2,027". It also has to pass a
+whole number for each `%d`, since Python showed 2.7 there as "2", and ICU shows "2.7".
 
 ## What's proved, and what's tested
 The proofs start from the entries, formula, conditions and placeholders as they were read, and from
@@ -90,8 +91,10 @@ Checked on every run, and proved to come before each save: the output isn't one 
 Only tested:
 - Reading PO files, reading and evaluating formulas and conditions, and finding a language's rules.
 - Telling a message's syntax, and reading its placeholders.
+- That a sound catalog isn't refused as a whole.
 - Passing the options on, printing the report, and the exit codes.
-- That the real ICU agrees with the model, and how it formats a number.
+- That the real ICU agrees with the model, and how it formats a number. The model has no limit on a
+  message's size, but ICU4C can't load one with more than 32,768 exceptions for counts above 32,767.
 - That a crash or a failing disk leaves the approved file whole, and that links can't mix up files.
 
 Four tests try the whole conversion:
