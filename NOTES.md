@@ -1,40 +1,49 @@
 # Notes
 
 ## Open questions about the spec
-- **Which two systems?** The spec names neither. The old catalogs are taken to be gettext PO files,
-  the new ones JSON files of ICU messages, and the conditions to be in CLDR's plural rule syntax.
-- **Which counts are checked, and how many exceptions are too many?** 0 to 1,000,000, and more than
-  10 in one category of one message. Options change both. Should `--max-exceptions` have
-  a ceiling? It has none, so a limit in the thousands can allow a message that ICU4C can't load.
-- **Is a message that can't be carried over still written?** No. It's listed and left out, since a
-  nearly right one would break rule 1.
-- **Is the way a number is written part of the wording?** It's taken not to be. Grouping and
-  decimal places are kept, but ICU chooses the digits ("١٢" in Egypt) and the decimal sign, and
-  rounds its own way: `%.2f` showed 2.675 as "2.67", and ICU shows "2.68". The alternative is to
-  make every number a plain placeholder, which the app would have to format.
-- **Can the app pass text for each plain placeholder?** It has to. `%s` and `{year}` take any value,
-  a catalog doesn't say which, and no ICU placeholder shows both text and numbers unchanged: given
-  the number 2027, `{year}` shows "2.027" in German. Where the value must be a number, because
-  the source text also shows it as an integer, it's written as an ungrouped one.
-- **Which placeholder is the count?** A PO file doesn't say, so none is taken to be, and the app
-  passes the count separately. `--guess-count` gives shorter messages, but can break rule 5. It takes
-  one named `count`, or else the plural source text's only integer, provided that the singular lacks
-  it, or follows it with other words, or is the very same text with no other placeholder.
+- **Should a message go if only its singular can't be converted?** It does, and takes all of its
+  translations with it. In "One file in %s" and "%d files in %s", the singular shows the first value
+  as text, and the plural as a number. As a translation it would be listed, so as source text it is
+  too. Writing `%2$s` in the app mends it.
+- **Is an empty source text a mistake?** It's taken not to be. An empty form of a translation is
+  listed as unfinished, but an empty `msgid_plural`, or an empty `msgid` with a context, is written,
+  since gettext showed it.
 
 ## Rules that must always hold
 1. At every whole count in the checked range, a converted message shows the wording it showed before.
 2. A draft translation never becomes an approved one.
 3. No translation vanishes silently: each one is either written or listed with the reason.
 4. No category gets more exceptions than I allowed. One that would need more is reported, with a
-   count that really shows the problem.
+   count that really shows the problem. The limit doesn't apply to a source message's `=1`.
 5. Text stays text and placeholders stay placeholders: an apostrophe, a brace or a `#` in a
    translation is shown as it was, and each placeholder shows the same value.
-6. My input files are never overwritten, and a mistake in one of them changes no output.
+6. My input files, the template among them, are never overwritten, and a mistake in one of them
+   changes no output.
+7. One call works in every language. With a template, every message that's written, drafts included,
+   takes its count by the guide's name and uses only the guide's arguments, each as the guide's kind.
+8. At every whole count, under any language's conditions, a source message shows the wording that
+   gettext showed with no translation.
 
 ## Other rules that a user would notice
+- The old catalogs are gettext PO files, the new ones are JSON files of ICU messages, and the
+  conditions are in CLDR's plural rule syntax.
+- The counts from 0 to 1,000,000 are checked, and more than 10 exceptions in one category of one
+  message are too many. Options change both. `--max-exceptions` has no ceiling, though a limit in
+  the thousands can allow a message that ICU4C can't load.
+- A message that can't be carried over is listed and left out, since a nearly right one would break
+  rule 1.
+- The way a number is written isn't part of the wording. Grouping and decimal places are kept, but
+  ICU chooses the digits ("١٢" in Egypt) and the decimal sign, and rounds its own way: `%.2f` showed
+  2.675 as "2.67", and ICU shows "2.68".
+- The app has to pass text for each plain placeholder. Where the value must be a number, because the
+  source text also shows it as an integer, it's written as an ungrouped one.
+- No placeholder is taken to be the count, and the app passes the count separately. `--guess-count`
+  gives shorter messages, but can break rule 5. It takes one named `count`, or else the plural source
+  text's only integer, provided that the singular lacks it, or follows it with other words, or is the
+  very same text with no other placeholder.
 - A message's key is its msgid, unchanged. A context goes before it, joined by U+0004 as in gettext.
-- Untranslated entries are counted and not written. Obsolete entries and comments are dropped. For a
-  catalog of the source language, fill one in with `msgen` and convert that.
+- Untranslated entries are counted and not written. Obsolete entries are dropped, and so are
+  comments, but for a template's notes and places.
 - A fuzzy header doesn't make the messages drafts, as with msgfmt.
 - An entry is a draft if any of its lines of flags says fuzzy, though some versions of msgfmt only
   read the last. A catalog is refused if such a line ends in a backslash, since tools disagree on it.
@@ -62,3 +71,25 @@
   it looks like a placeholder. Otherwise it's listed. A `no-…-format` flag makes text of its own
   kind of placeholder, percents or braces, and says nothing about the other kind.
 - `<` isn't quoted, since it's plain text in ICU. FormatJS needs `ignoreTag` to read it that way.
+
+### With a template
+- It's read like a catalog, but needs no language, formula or conditions, and its fuzzy flags mean
+  nothing. A translation in it, even of one form, is a mistake in the input. Its header and its
+  obsolete entries aren't translations.
+- Each run replaces source/messages.json and source/guide.json, even with empty ones. It's a mistake
+  in the input for the source folder to lead to the approved or the draft messages.
+- Source text is converted as a translation would be, with the same options. A plural has just the
+  branches `=1` and `other`, even if they're alike. A message that can't be converted is listed, is
+  in neither file, and makes the exit code 1.
+- The guide has each source message's count, arguments, notes and places. A `#` adds no argument. The
+  comments of the header or of an obsolete entry aren't the next entry's. A blank note is kept, and
+  so is a repeated place. Only ASCII white space is trimmed, or parts places.
+- A translation is converted with the template's plural source text and format flags, and with its
+  own forms and its own fuzzy flag. Before that, it's listed if it isn't in the template, or else if
+  its source text was left out, or else if only one of the two is plural.
+- A translated plural message needs its catalog's formula and rules even if it's listed for one of
+  those reasons.
+- "Untranslated" counts the template's messages, left-out ones too, for which the catalog has no
+  translation. A draft is one, and so is one that's listed. Source text is never filled into a
+  language's files.
+- The report begins with the template's left-out messages, and the number that were written.
