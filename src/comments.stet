@@ -1,4 +1,4 @@
-// Finds an entry's flags among the comment lines above it.
+// Finds an entry's flags, notes and places among the comment lines above it.
 import scan
 
 // gettext parts flags at commas and at any white space, and ends them at a NUL.
@@ -6,6 +6,9 @@ const separators = ascii_set_where(c => c == ',' or c <= ' ')
 
 // gettext would join the next line to this one, and other tools wouldn't.
 pub data Continued { index: Int }
+
+// What the app's code says about a message: its `#.` lines, and the words of its `#:` lines.
+pub data Remarks { notes: List<Text> = [], places: List<Text> = [] }
 
 // The line begins with "#,", and has the word fuzzy somewhere between commas or white space.
 pub spec fn says_fuzzy(line: [u8]) -> Bool {
@@ -55,6 +58,24 @@ pub fn flags_in(lines: [Str]) -> List<Text> {
   }
 
   flags
+}
+
+// Each line begins with #.
+pub fn remarks_in(lines: [Str]) -> Remarks {
+  var remarks = Remarks {}
+  for line in lines {
+    (has_translation, comment) = cut_at_comment(line)
+
+    // The remarks so far belonged to this obsolete entry.
+    if has_translation and line.starts_with("#~") { remarks = Remarks {} }
+
+    if comment.strip_prefix("#.") is some(note) { remarks.notes.push(note.trim()) }
+    if comment.strip_prefix("#:") is some(places) {
+      for place in places.words() { remarks.places.push(place) }
+    }
+  }
+
+  remarks
 }
 
 fn split_flags(list: Str) -> List<Text> {

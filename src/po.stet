@@ -1,12 +1,13 @@
 // Reads the old catalogs, which are gettext PO files.
 import scan
-import ./comments
+import ./comments { Remarks }
 
 pub data Catalog { header: Text, entries: List<Entry> }
 
 pub data Entry {
   line: Int,
   flags: List<Text> = [],
+  remarks: Remarks = Remarks {},
   context: Text? = none,
   source: Text,
   source_plural: Text? = none,
@@ -58,7 +59,8 @@ pub spec fn has_distinct_keys(entries: [Entry]) -> Bool {
   }
 }
 
-pub fn parse(bytes: [u8]) -> Catalog {
+// Only a template's remarks are used, so they're skipped unless they're asked for.
+pub fn parse(bytes: [u8], keeps_remarks: Bool = false) -> Catalog {
   claim if succeeds { has_distinct_keys(result.entries) }
 
   text = bytes.utf8() else {
@@ -67,7 +69,7 @@ pub fn parse(bytes: [u8]) -> Catalog {
     fail Invalid { line: index + 1, reason: "this isn't UTF-8; {encoding_advice}" }
   }
 
-  catalog = parse_entries(text.trim_prefix("\u{feff}")) catch e {
+  catalog = parse_entries(text.trim_prefix("\u{feff}"), keeps_remarks) catch e {
     fail Invalid { line: e.line, reason: e.message }
   }
 
@@ -92,11 +94,11 @@ fn check_charset(catalog: Catalog) {
   }
 }
 
-fn parse_entries(text: Str) -> Catalog {
+fn parse_entries(text: Str, keeps_remarks: Bool) -> Catalog {
   claim if succeeds { has_distinct_keys(result.entries) }
 
   // Each entry gets the flags of the comments that were read just before it.
-  claim before parse_entry(_, _, given) {
+  claim before parse_entry(_, _, given, _) {
     last comments.flags_in(_) returned found and given == found
   }
 
@@ -107,11 +109,11 @@ fn parse_entries(text: Str) -> Catalog {
       any key in keys { key == key_of(entry) }
     }
 
-    flags = parse_comments(edit input)
+    (flags, remarks) = parse_comments(edit input, keeps_remarks)
     if input.is_at_end() { return catalog }
 
     start = input.offset()
-    entry = parse_entry(edit input, lines.line_at(start), flags)
+    entry = parse_entry(edit input, lines.line_at(start), flags, remarks)
     key = entry.key()
     if keys.has(key) { fail input.error_at(start, "this message is defined twice") }
     keys.add(key)
@@ -119,20 +121,27 @@ fn parse_entries(text: Str) -> Catalog {
   }
 }
 
-// Skips to the next entry, and returns its flags.
-fn parse_comments(edit input: scan.Scanner) -> List<Text> {
+// Skips to the next entry, and returns its flags and its remarks.
+fn parse_comments(edit input: scan.Scanner, keeps_remarks: Bool) -> (List<Text>, Remarks) {
   var lines = List<Str>(), starts = List<Size>()
   while input.skip_to_token() == '#' {
     starts.push(input.offset())
     lines.push(input.eat_until('\n'))
   }
 
-  comments.flags_in(lines) catch continued {
+  flags = comments.flags_in(lines) catch continued {
     fail input.error_at(starts[continued.index], "a line of flags can't end in a backslash")
   }
+
+  (flags, if keeps_remarks { comments.remarks_in(lines) } else { Remarks {} })
 }
 
-fn parse_entry(edit input: scan.Scanner, line: Int, take flags: List<Text>) -> Entry {
+fn parse_entry(
+  edit input: scan.Scanner,
+  line: Int,
+  take flags: List<Text>,
+  take remarks: Remarks,
+) -> Entry {
   claim if succeeds { result.flags == old flags }
 
   context = parse_field(edit input, "msgctxt")
@@ -153,7 +162,7 @@ fn parse_entry(edit input: scan.Scanner, line: Int, take flags: List<Text>) -> E
     if forms.is_empty() { fail input.error("expected msgstr[0]") }
   }
 
-  Entry { line, flags, context, source, source_plural, forms }
+  Entry { line, flags, remarks, context, source, source_plural, forms }
 }
 
 fn parse_field(edit input: scan.Scanner, keyword: Str) -> Text? {

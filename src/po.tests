@@ -66,6 +66,31 @@ test "a flag belongs to one entry, even a header or an obsolete one" {
   expect drafts("{before}|msgid 'a' msgstr 'b'") == [false]
 }
 
+fn remarks(text: Str) -> List<Remarks> {
+  parse(text.replace("'", "\"").replace("|", "\n"), keeps_remarks: true).entries
+    .map(entry => entry.remarks)
+}
+
+test "notes are trimmed, places are split, and both keep their order" {
+  comments = "#.  Two  words \r|#: b.c:2\ta.c:1 \r|# no|#, c-format|#.|#:b.c:2|#:|  #.#: last"
+  expect remarks("{comments}|msgid 'a' msgstr ''|msgid 'b' msgstr ''") == [
+    Remarks { notes: ["Two  words", "", "#: last"], places: ["b.c:2", "a.c:1", "b.c:2"] },
+    Remarks {},
+  ]
+}
+
+test "a note or a place belongs to one entry, even a header or an obsolete one" {
+  before = each(
+    "#. x|#: x.c|msgid '' msgstr ''",
+    "#. x|#: x.c|#~ msgid 'x'|#~ msgstr 'y'",
+    "#. x|#: x.c|#~ msgid 'x' msgid_plural 'y'|#~ msgstr[0] ''|#~ '#. x'",
+    "# #. x|# #: x.c",
+  )
+
+  expect remarks("{before}|#. own|#: own.c|# msgstr|msgid 'a' msgstr ''")
+    == [Remarks { notes: ["own"], places: ["own.c"] }]
+}
+
 test "a broken catalog is refused, with the line" {
   rest = each(
     "msgid 'a' msgstr 'again'",
