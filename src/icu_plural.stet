@@ -1,4 +1,4 @@
-// Writes a plan as a plural message.
+// Writes a plan, or a pair of source texts, as a plural message.
 part of icu
 
 // `wordings` has each old form, already written for its place in a plural message.
@@ -17,6 +17,35 @@ pub fn write_plural(count_name: Str, plan: Plan, wordings: [Text]) -> Text {
   claim branches_in(result, count_name) == branches_for(cases_of(plan), wordings)
 
   cases = cases_of(plan)
+  prove cases.has(Case {
+    selector: :category(:other),
+    form: plan.categories.get(:other)?.form else plan.fallback,
+  })
+
+  prove every count: Size, category: Category, wording: Text {
+    if plan.shows(count, category, wordings, wording) {
+      branch_for(branches_for(cases, wordings), count, category) is some(branch)
+        and branch.message == wording
+    }
+  } by {
+    takes_planned_branch(cases, plan, wordings, count, category, wording)
+  }
+
+  write_cases(count_name, cases, wordings)
+}
+
+// With no translation, gettext shows the singular for just the count 1, whatever the language.
+pub fn write_source_plural(count_name: Str, singular: Str, plural: Str) -> Text {
+  cases = [Case { selector: :exact(1), form: 0 }, Case { selector: :category(:other), form: 1 }]
+  wordings: List<Text> = [singular, plural]
+  write_cases(count_name, cases, wordings)
+}
+
+fn write_cases(count_name: Str, cases: [Case], wordings: [Text]) -> Text {
+  proved require every wording in wordings { is_complete(wording, true) }
+  proved require any case in cases { case.selector == :category(:other) }
+  claim branches_in(result, count_name) == branches_for(cases, wordings)
+
   var written = "\{{count_name}, plural,"
   spec start = written
   spec var rest: [u8] = []
@@ -30,21 +59,6 @@ pub fn write_plural(count_name: Str, plan: Plan, wordings: [Text]) -> Text {
     proof icu_model.reads_branch(rest, word, Branch { selector: case.selector, message })
     spec rest = rest + word + ['{'] + message + ['}']
     written += "{word}\{{message}}"
-  }
-
-  prove cases.has(Case {
-    selector: :category(:other),
-    form: plan.categories.get(:other)?.form else plan.fallback,
-  })
-
-  prove branches_in(written + "}", count_name) == branches_for(cases, wordings)
-  prove every count: Size, category: Category, wording: Text {
-    if plan.shows(count, category, wordings, wording) {
-      branch_for(branches_for(cases, wordings), count, category) is some(branch)
-        and branch.message == wording
-    }
-  } by {
-    takes_planned_branch(cases, plan, wordings, count, category, wording)
   }
 
   written + "}"

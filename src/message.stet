@@ -1,4 +1,4 @@
-// Converts one translated entry into an ICU message, or says why that can't be done faithfully.
+// Converts one entry into an ICU message, or says why that can't be done faithfully.
 part message_source, message_terms
 
 import json
@@ -45,6 +45,24 @@ pub fn convert_plural(entry: Entry, survey: Survey, options: Options) -> Text {
   source = source_of(entry, options)
   wordings = write_forms(entry, source, survey)
   icu.write_plural(source.count_name, make_plan(entry, survey, wordings), wordings)
+}
+
+// Converts the entry's source text, which is what gettext shows if there's no translation.
+pub fn convert_source(entry: Entry, options: Options) -> Text {
+  source = source_of(self_translated(entry), options)
+  plural = entry.source_plural else return write_form(entry.source, source, :alone)
+  icu.write_source_plural(
+    source.count_name,
+    write_form(entry.source, source, :in_plural(source.count)),
+    write_form(plural, source, :in_plural(source.count)),
+  )
+}
+
+// Some checks of an entry's syntax only look at its forms.
+fn self_translated(entry: Entry) -> Entry {
+  var forms: List<Text> = [entry.source]
+  if entry.source_plural is some(plural) { forms.push(plural) }
+  Entry { ..entry, forms }
 }
 
 // A form that no checked count uses stays blank, and no plan refers to it.

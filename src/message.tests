@@ -158,3 +158,40 @@ test "an unfinished translation is refused" {
 test "a form that no count uses is ignored" {
   expect plural("%d a|%d b", each("x|y|", "x|y|%q")) == `{count, plural, one {x} other {y}}`
 }
+
+// A plural's two texts are separated by |.
+fn untranslated(sources: Str, flags: [Text] = []) -> Entry {
+  (source, source_plural) = sources.cut('|')
+  Entry { line: 1, flags, source, source_plural, forms: [""] }
+}
+
+fn source_text(sources: Str, flags: [Text] = [], options: Options = Options {}) -> Text {
+  convert_source(untranslated(sources, flags), options)
+}
+
+test "source text is converted as a translation would be" {
+  expect source_text("Don't go, %s #1") == `Don''t go, {arg1} #1`
+  expect source_text(`Hi {who}`, options: Options { unflagged: :brace }) == `Hi {who}`
+  expect source_text("#%d file|#%d files", options: Options { guess_count: true })
+    == `{count, plural, =1 {'#'# file} other {'#'# files}}`
+}
+
+test "a source plural has just =1 and other, even if they're alike or empty" {
+  expect source_text("One reply|%(count)s replies")
+    == `{count_, plural, =1 {One reply} other {{count} replies}}`
+  expect source_text("sheep|sheep") == `{count, plural, =1 {sheep} other {sheep}}`
+  expect source_text("a|") == `{count, plural, =1 {a} other {}}`
+}
+
+test "source text is refused where a translation would be" {
+  expect source_text(each("%f km", "%f km|far", "near|%f km"), [
+    "javascript-format",
+  ]) fails Unfaithful { reason: "javascript-format's %f has no equivalent" }
+  expect source_text("a file in %s|%d files in %s") fails Unfaithful {
+    reason: `arg1 in "a file in %s" matches no placeholder of the source text`,
+  }
+
+  expect source_text(each("%(x)s %(x).1f", "%(x)s|%(x).1f", `{who}`, "a|%5d")) fails Unfaithful {
+    ..,
+  }
+}
