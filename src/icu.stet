@@ -12,6 +12,12 @@ import ./wording { Argument, Part, Placeholder, Style, Wording }
 // Where a wording goes. In a plural message, the placeholder that shows the count becomes `#`.
 pub type Place = alone | in_plural(count: Argument?)
 
+pub fn Place.has_as_count(self, placeholder: Placeholder) -> Bool {
+  self is :in_plural(count)
+    and count == placeholder.argument
+    and placeholder.style is not :decimal(_, _)
+}
+
 // What a wording should show: each byte of its text, and each placeholder where it stands.
 pub spec fn pieces_of(wording: Wording, place: Place) -> [Piece] {
   text_pieces(wording.start) + pieces_of_parts(wording.parts, place)
@@ -78,11 +84,7 @@ fn write_placeholder(placeholder: Placeholder, place: Place) -> Text {
   // It can stand between any two stretches of text.
   claim result.get(0) != '\'' and reading(result, place is :in_plural(_)).state is :plain
 
-  if place is :in_plural(count)
-      and count == placeholder.argument
-      and placeholder.style is not :decimal(_, _) {
-    return "#"
-  }
+  if place.has_as_count(placeholder) { return "#" }
 
   name = placeholder.argument.new_name()
   style = write_style(placeholder.style)

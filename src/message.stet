@@ -1,5 +1,5 @@
 // Converts one entry into an ICU message, or says why that can't be done faithfully.
-part message_source, message_terms
+part message_call, message_source, message_terms
 
 import json
 import ./icu { Place }

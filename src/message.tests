@@ -195,3 +195,27 @@ test "source text is refused where a translation would be" {
     ..,
   }
 }
+
+// Spells a call as the count's name, or - if it has none, and then each argument with its kind.
+fn call(sources: Str, guess_count: Bool = false) -> Text {
+  found = call_of(untranslated(sources), Options { guess_count })
+  arguments = found.arguments.map((name, kind) => " {name}:{kind.name}")
+  "{found.count else "-"}{arguments.join("")}"
+}
+
+test "a call has each placeholder once, as a number if it's written as one" {
+  expect call("Quit") == "-"
+  expect call("%s %d %.1f") == "- arg1:text arg2:number arg3:number"
+  expect call("%(year)s %(year)d %(count)s") == "- year:number count:text"
+  expect call("a|b") == "count"
+  expect call("%(who)s, %(n)s file|%(n)d files") == "count n:number who:text"
+  expect call("%s: %s|%s") == "count arg1:text arg2:text"
+  expect call("a reply|%(count)s replies") == "count_ count:text"
+}
+
+test "a # adds no argument, but the same value as a decimal does" {
+  expect call("%s: %d file|%s: %d files", guess_count: true) == "count arg1:text"
+  expect call("a file|%(n)d files", guess_count: true) == "n"
+  expect call("%(count)s|%(count).1f", guess_count: true) == "count count:number"
+  expect call("%(count)d", guess_count: true) == "- count:number"
+}
