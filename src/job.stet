@@ -133,14 +133,7 @@ fn survey_of(catalog: Catalog, language: Str, settings: Settings) -> Survey {
 pub fn Job.report(self) -> List<Text> {
   var lines = List<Text>()
   if @survey is some(survey) { lines.push("{@file_name}: {correspondence(survey)}") }
-  for problem in @conversion.problems {
-    entry = problem.entry
-    kind = if entry.is_draft() { "draft " } else { "" }
-    context = if entry.context is some(text) { " (context {json.quote(text)})" } else { "" }
-    lines.push(
-      "{@file_name}:{entry.line}: left out {kind}{json.quote(entry.source)}{context}: {problem.reason}"
-    )
-  }
+  for problem in @conversion.problems { lines.push(problem.report(@file_name)) }
 
   drafts = @conversion.drafts.size.with_noun("draft", "drafts")
   lines.push(
