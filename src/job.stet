@@ -6,6 +6,7 @@ import ./message { Options }
 import ./po { Catalog }
 import ./rules { RulesFile }
 import ./survey { Limits, Survey, Undecided }
+import ./template { Template }
 
 pub data Settings {
   rules: RulesFile,
@@ -13,6 +14,7 @@ pub data Settings {
   language: Text?,
   limits: Limits,
   options: Options,
+  template: Template? = none,
 }
 
 // There's only a survey if the catalog has plural messages.

@@ -1,6 +1,7 @@
 // The command: it reads and converts every catalog, and only then writes anything.
 import cli
 import io
+import json
 import printf
 import system
 import ./conversion { Message }
@@ -9,12 +10,14 @@ import ./message
 import ./rules
 import ./survey { Limits }
 import ./syntax { Syntax }
+import ./template { Template }
 
 // Converts gettext PO catalogs into JSON catalogs of ICU messages, and lists what it leaves out.
 data Options {
   catalogs: List<cli.File>,
   rules: cli.File,              // JSON with each language's categories and their CLDR conditions
   out: cli.File,                // gets LANGUAGE.json and drafts/LANGUAGE.json
+  template: cli.File?,          // the app's template; adds source/messages.json and guide.json
   max_count: Size = 1_000_000,  // check every count from 0 to this
   max_exceptions: Size = 10,    // the most for one category of one message
   language: Text?,              // use this in place of the Language header
@@ -25,24 +28,29 @@ data Options {
 Options is cli.Cli {
   catalogs as "CATALOG"
   out as "-o --out FOLDER"
+  template as "--template PATH"
   language as "--language CODE"
   unflagged as "--unflagged"
 }
 
 // Nothing is saved until every catalog has been converted. Then a language's file only gets its
-// approved messages, and its drafts only go to the drafts folder.
+// approved messages, and its drafts only go to the drafts folder. Source text and the guide only go
+// to their own two files.
 claim before io.save(path, contents, _) {
-  any convert_all(options) returned jobs {
-    any job in jobs {
-      is_saved_as(path, contents, options.out.path(), job, job.conversion.approved)
-        or is_saved_as(
-          path,
-          contents,
-          drafts_folder(options.out.path()),
-          job,
-          job.conversion.drafts,
-        )
-    }
+  any convert_all(options, settings) returned jobs {
+    (settings.template is some(app)
+        and (is_saved_as_source(path, contents, options.out.path(), app)
+          or is_saved_as_guide(path, contents, options.out.path(), app)))
+      or any job in jobs {
+        is_saved_as(path, contents, options.out.path(), job, job.conversion.approved)
+          or is_saved_as(
+            path,
+            contents,
+            drafts_folder(options.out.path()),
+            job,
+            job.conversion.drafts,
+          )
+      }
   }
 }
 
@@ -58,21 +66,46 @@ spec fn is_saved_as(
   path == catalog_path(folder, job) and conversion.is_file_of(contents, messages)
 }
 
+spec fn is_saved_as_source(path: Path, contents: [u8], out: Path, app: Template) -> Bool {
+  path == messages_path(out) and conversion.is_file_of(contents, app.messages)
+}
+
+spec fn is_saved_as_guide(path: Path, contents: [u8], out: Path, app: Template) -> Bool {
+  path == guide_path(out) and json.means(contents, app.guide)
+}
+
 type Failure = bad_input(Text) | write_failed(Text)
 
 fn read_settings(options: Options) -> Settings {
   source = io.read(options.rules.path()) catch e { fail Failure.bad_input("{e}") }
+  message_options = message.Options {
+    unflagged: options.unflagged,
+    guess_count: options.guess_count,
+  }
+
   Settings {
     rules: rules.parse_file(source) catch e {
       fail Failure.bad_input("{options.rules.text()}: {e.reason}")
     },
     language: options.language,
     limits: Limits { max_count: options.max_count, max_exceptions: options.max_exceptions },
-    options: message.Options { unflagged: options.unflagged, guess_count: options.guess_count },
+    options: message_options,
+    template: if options.template is some(file) {
+      read_template(file, message_options)
+    } else {
+      none
+    },
   }
 }
 
-fn convert_all(options: Options) -> List<Job> {
+fn read_template(file: cli.File, options: message.Options) -> Template {
+  bytes = io.read(file.path()) catch e { fail Failure.bad_input("{e}") }
+  template.read(file.text(), bytes, options) catch e {
+    fail Failure.bad_input("{file.text()}: line {e.line}: {e.reason}")
+  }
+}
+
+fn convert_all(options: Options, settings: Settings) -> List<Job> {
   // Each catalog has a job, which was made from the bytes in its file.
   claim if succeeds {
     result.size == options.catalogs.size and every at, file in options.catalogs {
@@ -84,7 +117,6 @@ fn convert_all(options: Options) -> List<Job> {
     }
   }
 
-  settings = read_settings(options)
   var jobs = List<Job>()
   for file in options.catalogs {
     bytes = io.read(file.path()) catch e { fail Failure.bad_input("{e}") }
@@ -109,8 +141,18 @@ fn drafts_folder(out: Path) -> Path { "{out}/drafts" }
 
 fn catalog_path(folder: Path, job: Job) -> Path { "{folder}/{job.language}.json" }
 
+fn source_folder(out: Path) -> Path { "{out}/source" }
+
+// The name is data, as a language's is, so a link there can't lead source text into a catalog.
+fn source_path(out: Path, name: Str) -> Path { "{source_folder(out)}/{name}" }
+
+fn messages_path(out: Path) -> Path { source_path(out, "messages.json") }
+
+fn guide_path(out: Path) -> Path { source_path(out, "guide.json") }
+
 spec fn is_no_input(output: Path, options: Options) -> Bool {
   io.is_same_file(options.rules.path(), output) returned false
+    and (options.template is not some(file) or io.is_same_file(file.path(), output) returned false)
     and every catalog in options.catalogs { io.is_same_file(catalog.path(), output) returned false }
 }
 
@@ -133,11 +175,28 @@ fn check_outputs(jobs: [Job], options: Options) {
   }
 }
 
+fn check_source_outputs(options: Options) {
+  claim if succeeds {
+    is_no_input(messages_path(options.out.path()), options)
+      and is_no_input(guide_path(options.out.path()), options)
+  }
+
+  out = options.out.path()
+  if io.is_same_file(source_folder(out), out)
+      or io.is_same_file(source_folder(out), drafts_folder(out)) {
+    fail Failure.bad_input("the source folder is also a folder for translations")
+  }
+
+  check_output(messages_path(out), options)
+  check_output(guide_path(out), options)
+}
+
 fn check_output(output: Path, options: Options) {
   claim if succeeds { is_no_input(output, options) }
 
   for catalog in options.catalogs { check_apart(catalog, output) }
   check_apart(options.rules, output)
+  if options.template is some(file) { check_apart(file, output) }
 }
 
 fn check_apart(input: cli.File, output: Path) {
@@ -146,9 +205,8 @@ fn check_apart(input: cli.File, output: Path) {
   }
 }
 
-// Both files are written even if they're empty, so that nothing from an earlier run is left in
-// them.
-fn save_all(jobs: [Job], options: Options) {
+// Each file is written even if it's empty, so that nothing from an earlier run is left in it.
+fn save_all(jobs: [Job], source: Template?, options: Options) {
   claim if succeeds {
     every job in jobs {
       (any io.save(path, contents, _) returned _ {
@@ -160,36 +218,61 @@ fn save_all(jobs: [Job], options: Options) {
     }
   }
 
+  claim if succeeds and source is some(app) {
+    (any io.save(path, contents, _) returned _ {
+      is_saved_as_source(path, contents, options.out.path(), app)
+    })
+      and any io.save(path, contents, _) returned _ {
+        is_saved_as_guide(path, contents, options.out.path(), app)
+      }
+  }
+
   // Each output has been found not to be any of the inputs.
   claim before io.save(path, _, _) { is_no_input(path, options) }
 
   out = options.out.path()
   io.make_folders(drafts_folder(out))
+  if source is not none { io.make_folders(source_folder(out)) }
 
   // A path such as new/.. only leads somewhere once its folders exist.
   check_outputs(jobs, options)
+  if source is some(app) {
+    check_source_outputs(options)
+    io.save(messages_path(out), conversion.to_json(app.messages))
+    io.save(guide_path(out), app.guide_json())
+  }
+
   for job in jobs {
     io.save(catalog_path(out, job), conversion.to_json(job.conversion.approved))
     io.save(catalog_path(drafts_folder(out), job), conversion.to_json(job.conversion.drafts))
   }
 }
 
-// Returns whether every translation was carried over.
+// Returns whether every translation and every source message was carried over.
 fn run(options: Options) -> Bool {
   claim if succeeds {
-    any convert_all(_) returned jobs {
-      (any save_all(saved, _) returned _ { identical(saved, jobs) })
-        and result == every job in jobs { job.conversion.problems.size == 0 }
+    any convert_all(_, settings) returned jobs {
+      (any save_all(saved, source, _) returned _ {
+        identical(saved, jobs) and identical(source, settings.template)
+      })
+        and result
+          == ((settings.template is not some(app) or app.problems.size == 0)
+            and every job in jobs { job.conversion.problems.size == 0 })
     }
   }
 
-  jobs = convert_all(options)
-  save_all(jobs, options) catch io.Error(e) { fail Failure.write_failed("{e}") }
-  for job in jobs {
-    for line in job.report() { Console.print(printf.replace_control_chars(line)) }
-  }
+  settings = read_settings(options)
+  jobs = convert_all(options, settings)
+  save_all(jobs, settings.template, options) catch io.Error(e) { fail Failure.write_failed("{e}") }
+  if settings.template is some(app) { print_report(app.report()) }
+  for job in jobs { print_report(job.report()) }
 
-  jobs.all(job => job.conversion.problems.is_empty())
+  (settings.template is not some(app) or app.problems.is_empty())
+    and jobs.all(job => job.conversion.problems.is_empty())
+}
+
+fn print_report(lines: [Text]) {
+  for line in lines { Console.print(printf.replace_control_chars(line)) }
 }
 
 fn main() -> u8 {

@@ -20,8 +20,18 @@ const french_message: Text =
 const japanese = `msgid "" msgstr "Language: ja" msgid "{who}" msgstr "{who}さん"`
 const usual = "--rules rules.json --out out --max-count 100"
 
+const app_template = """
+  msgid "%d file" msgid_plural "%d files" msgstr[0] "" msgstr[1] ""
+  msgid "Today" msgstr ""
+  """
+
 fn with_tool(scene: fn()) {
-  files = [("rules.json", rules_file), ("fr.po", french), ("ja.po", japanese)]
+  files = [
+    ("rules.json", rules_file),
+    ("fr.po", french),
+    ("ja.po", japanese),
+    ("app.pot", app_template),
+  ]
   scenarios.run(main, autostart: false, files: files.map(x => (x.0, x.1.bytes)), scene)
 }
 
@@ -138,6 +148,64 @@ test "whatever fails, the approved catalog is the old one or the new one" with s
 
 fn saved(path: Str) -> Map<Text, Text> {
   json.try_decode<Map<Text, Text>>(read_file(path) else "") else panic("{path} isn't a catalog")
+}
+
+const templated: Text = "{usual} --template app.pot"
+
+test "a template gives two more files, and each such run replaces both" with scenarios {
+  with_tool(() => {
+    expect run_command("fr.po {usual}").exit_code == 0
+    expect read_file("out/source/messages.json") is none
+
+    expect run_command("fr.po {templated} --guess-count").exit_code == 0
+    expect saved("out/source/messages.json").values()
+      == [`{count, plural, =1 {# file} other {# files}}`, "Today"]
+    expect json.parse(read_file("out/source/guide.json") else "").at("%d file").at("count").text()
+      == "count"
+
+    write_file("app.pot", `msgid "%x" msgstr ""`)
+    write_file("ja.po", `msgid "" msgstr "Language: ja"`)
+    expect run_command("ja.po {templated}").exit_code == 1
+    expect read_file("out/source/messages.json") == "\{}\n"
+    expect read_file("out/source/guide.json") == "\{}\n"
+  })
+}
+
+test "with a template, a mistake in any input changes no output" with scenarios {
+  with_tool(() => {
+    expect run_command("fr.po {usual} --template x.pot")
+      == refusal(`"x.pot": no such file or folder`)
+    expect run_command("fr.po {usual} --template fr.po")
+      == refusal("fr.po: line 2: the template has a translation")
+    expect run_command("fr.po x.po {templated}").exit_code == 2
+    expect read_file(each("out/fr.json", "out/source/messages.json", "out/source/guide.json"))
+      is none
+  })
+}
+
+test "no output overwrites the template, and its files overwrite no input" with scenarios {
+  with_tool(() => {
+    outputs = [
+      "out/fr.json", "out/drafts/fr.json", "out/source/messages.json", "out/source/guide.json",
+    ]
+    output = outputs[each(0..4)]
+    (input, contents) =
+      each(("app.pot", app_template), ("fr.po", french), ("rules.json", rules_file))
+    write_file(output, contents)
+    expect run_command("fr.po {templated}".replace(input, output))
+      == refusal("the output would overwrite {output}")
+    expect outputs.filter_map(path => read_file(path)) == [contents]
+  })
+}
+
+test "whatever fails, each source file is the old one or the new one" with scenarios {
+  with_tool(() => {
+    write_file("old.pot", `msgid "Yesterday" msgstr ""`)
+    write_file("ja.po", `msgid "" msgstr "Language: ja"`)
+    expect run_command("ja.po {usual} --template old.pot").exit_code == 0
+    other = each("out/source/messages.json", "out/source/guide.json")
+    check_all_or_nothing("ja.po {templated}", ignored_files: [other])
+  })
 }
 
 // The line has to give the true number of exceptions, and two counts that show why.

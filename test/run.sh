@@ -45,3 +45,31 @@ cp plurals.json linked/ru.json
 ln -s linked/ru.json rules.json
 expect_exit 2 ru.po --rules rules.json --out linked
 cmp plurals.json linked/ru.json
+
+# Nor can one lead source text into a language's file, or the template's files to an input.
+for target in . drafts; do
+  rm -rf mixed
+  mkdir -p mixed/drafts
+  ln -s $target mixed/source
+  expect_exit 2 ru.po --rules plurals.json --out mixed --template app.pot
+  test ! -e mixed/$target/messages.json
+done
+
+for name in messages guide; do
+  rm -rf sourced
+  expect_exit 0 ru.po --rules plurals.json --out sourced --template app.pot
+  cp sourced/ru.json approved
+  ln -sf ../ru.json sourced/source/$name.json
+  expect_exit 3 ru.po --rules plurals.json --out sourced --template app.pot
+  cmp approved sourced/ru.json
+
+  cp app.pot sourced/app.pot
+  ln -sf ../app.pot sourced/source/$name.json
+  expect_exit 3 ru.po --rules plurals.json --out sourced --template sourced/app.pot
+  cmp app.pot sourced/app.pot
+
+  mv sourced/app.pot sourced/source/$name.json
+  ln -sf sourced/source/$name.json linked.pot
+  expect_exit 2 ru.po --rules plurals.json --out sourced --template linked.pot
+  cmp app.pot linked.pot
+done
