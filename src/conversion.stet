@@ -3,6 +3,7 @@ import json
 import ./message { Options, Unfaithful }
 import ./po { Entry }
 import ./survey { Survey }
+import ./template { Template }
 
 pub data Message { key: Text, text: Text }
 pub data Problem { entry: Entry, reason: Text }
@@ -27,41 +28,74 @@ pub spec fn Conversion.is_made_from(
   entries: [Entry],
   survey: Survey?,
   options: Options,
+  template: Template?,
 ) -> Bool {
   // Every approved message stands for an entry that isn't a draft, and every draft for one that is.
   (every approved in @approved {
     any entry in entries {
-      not entry.flags.has("fuzzy") and stands_for(approved, entry, survey, options)
+      not entry.flags.has("fuzzy") and stands_for(approved, entry, survey, options, template)
     }
   })
     and (every draft in @drafts {
       any entry in entries {
-        entry.flags.has("fuzzy") and stands_for(draft, entry, survey, options)
+        entry.flags.has("fuzzy") and stands_for(draft, entry, survey, options, template)
       }
     })
     // Nothing is listed without a reason.
     and (every problem in @problems {
-      entries.has(problem.entry) and not message.is_convertible(problem.entry, survey, options)
+      entries.has(problem.entry) and not is_convertible(problem.entry, survey, options, template)
     })
     // Every translation is written where it belongs, or else listed.
     and every entry in entries {
       entry.forms.all(form => form.size == 0)
         or @problems.any(problem => problem.entry == entry)
         or any written in (if entry.flags.has("fuzzy") { @drafts } else { @approved }) {
-          stands_for(written, entry, survey, options)
+          stands_for(written, entry, survey, options, template)
         }
     }
 }
 
 // It has the entry's key, and shows the entry's wording.
-pub spec fn stands_for(written: Message, entry: Entry, survey: Survey?, options: Options) -> Bool {
+pub spec fn stands_for(
+  written: Message,
+  entry: Entry,
+  survey: Survey?,
+  options: Options,
+  template: Template?,
+) -> Bool {
   written.key == po.key_of(entry)
-    and if entry.source_plural is none {
-      message.keeps_plain_wording(written.text, entry, options)
-    } else {
-      survey is some(surveyed)
-        and message.keeps_plural_wording(written.text, entry, surveyed, options)
-    }
+    and as_called(entry, template) is some(called)
+    and keeps_wording(written.text, called, survey, options)
+}
+
+spec fn keeps_wording(text: Text, entry: Entry, survey: Survey?, options: Options) -> Bool {
+  if entry.source_plural is none {
+    message.keeps_plain_wording(text, entry, options)
+  } else {
+    survey is some(surveyed) and message.keeps_plural_wording(text, entry, surveyed, options)
+  }
+}
+
+spec fn is_convertible(
+  entry: Entry,
+  survey: Survey?,
+  options: Options,
+  template: Template?,
+) -> Bool {
+  as_called(entry, template) is some(called) and message.is_convertible(called, survey, options)
+}
+
+// The entry's forms, with any template's flags and source texts. It's none if the template has no
+// source message for it, or if only one of the two is plural.
+spec fn as_called(entry: Entry, template: Template?) -> Entry? {
+  app = template else return entry
+  current = try app.entries.get(entry.key())
+  if app.guide.has(entry.key())
+      and (current.source_plural is none) == (entry.source_plural is none) {
+    Entry { ..current, forms: entry.forms }
+  } else {
+    none
+  }
 }
 
 pub fn needs_survey(entries: [Entry]) -> Bool {
@@ -69,25 +103,31 @@ pub fn needs_survey(entries: [Entry]) -> Bool {
 }
 
 // `survey` may be none unless the entries need one.
-pub fn convert(entries: [Entry], survey: Survey?, options: Options) -> Conversion {
-  claim result.is_made_from(entries, survey, options)
+pub fn convert(
+  entries: [Entry],
+  survey: Survey?,
+  options: Options,
+  template: Template? = none,
+) -> Conversion {
+  claim result.is_made_from(entries, survey, options, template)
 
   var conversion = Conversion { approved: [], drafts: [], problems: [], untranslated: 0 }
   for at, entry in entries {
-    invariant conversion.is_made_from(entries[..at], survey, options)
+    invariant conversion.is_made_from(entries[..at], survey, options, template)
 
     if not entry.is_translated() {
       conversion.untranslated += 1
       continue
     }
 
-    match convert_entry(entry, survey, options) {
+    match convert_entry(entry, survey, options, template) {
       :converted(message) if entry.is_draft() => conversion.drafts.push(message)
       :converted(message) => conversion.approved.push(message)
       :refused(reason) => conversion.problems.push(Problem { entry, reason })
     }
   }
 
+  if template is some(app) { conversion.untranslated = app.untranslated_in(entries) }
   conversion
 }
 
@@ -107,22 +147,31 @@ pub fn to_json(messages: [Message]) -> Text {
   json.pretty(json.encode(Map.of(messages, message => (message.key, message.text)))) + "\n"
 }
 
-fn convert_entry(entry: Entry, survey: Survey?, options: Options) -> Outcome {
+fn convert_entry(entry: Entry, survey: Survey?, options: Options, template: Template?) -> Outcome {
   claim match result {
-    :converted(converted) => stands_for(converted, entry, survey, options)
-    :refused(_) => not message.is_convertible(entry, survey, options)
+    :converted(converted) => stands_for(converted, entry, survey, options, template)
+    :refused(_) => not is_convertible(entry, survey, options, template)
   }
 
   text = {
-    if entry.source_plural is not none {
-      surveyed = survey else panic("a catalog with plural messages has a survey")
-      message.convert_plural(entry, surveyed, options)
+    if template is some(app) {
+      convert_forms(app.translated_by(entry), survey, options)
     } else {
-      message.convert_plain(entry, options)
+      convert_forms(entry, survey, options)
     }
   } catch Unfaithful { reason } {
     return :refused(reason)
   }
 
   :converted(Message { key: entry.key(), text })
+}
+
+fn convert_forms(entry: Entry, survey: Survey?, options: Options) -> Text {
+  claim if succeeds { keeps_wording(result, entry, survey, options) }
+  claim if fails { not message.is_convertible(entry, survey, options) }
+
+  if entry.source_plural is none { return message.convert_plain(entry, options) }
+
+  surveyed = survey else panic("a catalog with plural messages has a survey")
+  message.convert_plural(entry, surveyed, options)
 }

@@ -29,7 +29,9 @@ const language_bytes =
 pub fn run(file_name: Str, bytes: [u8], settings: Settings) -> Job {
   claim if succeeds {
     po.parse(bytes) returns catalog
-      and result.conversion.is_made_from(catalog.entries, result.survey, settings.options)
+      and result.conversion.is_made_from(
+        catalog.entries, result.survey, settings.options, settings.template,
+      )
   }
 
   // No draft's key is among the approved messages.
@@ -62,7 +64,7 @@ pub fn run(file_name: Str, bytes: [u8], settings: Settings) -> Job {
     none
   }
 
-  converted = conversion.convert(catalog.entries, survey, settings.options)
+  converted = conversion.convert(catalog.entries, survey, settings.options, settings.template)
   Job { file_name, language, survey, conversion: converted }
 }
 

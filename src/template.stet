@@ -6,6 +6,8 @@ import ./po { Entry }
 
 pub type Template {
   pub readonly file_name: Text,
+  // This has the messages that were left out too.
+  pub readonly entries: Map<Text, Entry>,
   pub readonly messages: List<Message>,
   pub readonly guide: Map<Text, Guide>,
   pub readonly problems: List<Problem>,
@@ -17,8 +19,9 @@ pub data Guide { count: Text?, arguments: Map<Text, Kind>, notes: List<Text>, pl
 Guide is Json { writes_null = true }
 
 pub fn read(file_name: Str, bytes: [u8], options: Options) -> Template {
-  var template = Template { file_name, messages: [], guide: Map(), problems: [] }
+  var template = Template { file_name, entries: Map(), messages: [], guide: Map(), problems: [] }
   for entry in entries_in(bytes) {
+    template.entries[entry.key()] = entry
     (text, call) = (
       message.convert_source(entry, options),
       message.call_of(entry, options),
@@ -51,6 +54,29 @@ fn entries_in(bytes: [u8]) -> List<Entry> {
   }
 
   entries
+}
+
+// Returns the template's entry with this one's forms, since its flags and source texts say what the
+// app passes today.
+pub fn Template.translated_by(self, entry: Entry) -> Entry {
+  key = entry.key()
+  current = @entries.get(key) else fail Unfaithful { reason: "it isn't in the template" }
+  if not @guide.has(key) { fail Unfaithful { reason: "its source text was left out" } }
+  if (current.source_plural is none) != (entry.source_plural is none) {
+    fail Unfaithful { reason: "it's plural in only one of the template and the catalog" }
+  }
+
+  Entry { ..current, forms: entry.forms }
+}
+
+// Counts the template's messages that a catalog with these entries doesn't translate.
+pub fn Template.untranslated_in(self, entries: [Entry]) -> Int {
+  var translated = Set<Text>()
+  for entry in entries {
+    if entry.is_translated() { translated.add(entry.key()) }
+  }
+
+  @entries.count((key, _) => not translated.has(key))
 }
 
 pub fn Template.guide_json(self) -> Text { json.pretty(json.encode(@guide)) + "\n" }
