@@ -8,6 +8,7 @@ pub const russian_header = "nplurals=3; plural=n%10==1 && n%100!=11 ? 0 : "
 
 pub const rules_file = """
   \{
+    "de": \{"one": "i = 1 and v = 0"},
     "en": \{"one": "i = 1 and v = 0"},
     "fr": \{"one": "i = 0,1", "many": "e = 0 and i != 0 and i % 1000000 = 0 and v = 0"},
     "ja": \{},
