@@ -137,3 +137,100 @@ pub fn Entry.new_call(self, rows: [Row], count: Int, number: Int?) -> Call {
   count_name = if @format is :c or number is none { "count" } else { "count_" }
   Call { count_name, count, category: categories[rows[count].category], values }
 }
+
+// One message in a template, and in a catalog that may have fallen behind it. The source's first
+// two forms are its source texts. The translation is written in the source's format, whatever its
+// flag.
+pub data Pair { source: Entry, translation: Entry, state: State }
+
+pub type State = current | unsupported | added | removed
+pub type Pairs = List<Pair> where it.size <= 5
+
+pub fn Pair.key(self, index: Int) -> Text { "{index}\u{4}{@source.written(0)}" }
+
+pub fn template_for(pairs: [Pair]) -> Text {
+  var text = ""
+  for index, pair in pairs {
+    source = pair.source
+    if pair.state is :removed { continue }
+    if source.is_fuzzy { text += "#, fuzzy\n" }
+    text += "#, {if pair.state is :unsupported { "qt-format" } else { source.format.flag }}\n"
+    text += "msgctxt \"{index}\" msgid {json.quote(source.written(0))}\n"
+    if source.is_plural { text += "msgid_plural {json.quote(source.written(1))}\n" }
+    text += "msgstr{if source.is_plural { "[0]" } else { "" }} \"\"\n"
+  }
+
+  text
+}
+
+pub fn outdated_catalog_for(pairs: [Pair], rows: [Row]) -> Text {
+  var text = catalog_for([], rows)
+  for index, pair in pairs {
+    own = pair.translation
+    if pair.state is :added { continue }
+    text += "#, {own.format.flag}{if own.is_fuzzy { ", fuzzy" } else { "" }}\n"
+    text += "msgctxt \"{index}\" msgid {json.quote(pair.source.written(0))}\n"
+    forms =
+      [0, 1, 2].map(form => json.quote(Entry { ..own, format: pair.source.format }.written(form)))
+    if own.is_plural {
+      text += "msgid_plural \"old %(count)s\"\n"
+      for form in 0..3 { text += "msgstr[{form}] {forms[form]}\n" }
+    } else {
+      text += "msgstr {forms[0]}\n"
+    }
+  }
+
+  text
+}
+
+pub fn Pair.is_translated(self) -> Bool { @state is not :added and @translation.is_translated() }
+
+// With no translation, gettext shows the singular for 1, and otherwise the plural.
+pub fn source_rows(rows: [Row]) -> List<Row> {
+  List.filled_by(rows.size, count => Row { ..rows[count], form: if count == 1 { 0 } else { 1 } })
+}
+
+fn Entry.placeholders(self, rows: [Row]) -> Set<Piece> {
+  pieces = rows.flat_map(row => @pieces(if @is_plural { row.form } else { 0 }))
+  Set.of(pieces.filter(piece => piece is :count | :who | :size))
+}
+
+pub fn Pair.placeholder_count(self, rows: [Row]) -> Int {
+  @source.placeholders(source_rows(rows)).size
+}
+
+// Returns part of the reason why the translation has to be left out, if it does.
+pub fn Pair.refusal(self, rows: [Row]) -> Str? {
+  if @state is :removed { return "it isn't in the template" }
+  if @state is :unsupported { return "its source text was left out" }
+  if @source.is_plural != @translation.is_plural { return "it's plural in only one" }
+  if @translation.is_unfinished(rows) { return " is empty" }
+  if not @source.placeholders(source_rows(rows)).has_all(@translation.placeholders(rows)) {
+    return "matches no placeholder"
+  }
+
+  none
+}
+
+// Passes just what the message's guide asks for, each value as the kind that it says.
+pub fn guided_call(guide: json.Node, rows: [Row], count: Int, number: Int?) -> Call {
+  var values = Map<Text, Text>()
+  for argument in guide.at("arguments").entries() {
+    value: Text = match argument.name {
+      "arg1" | "who" => who
+      "arg2" | "count" => "{number else count}"
+      else => "0.5"
+    }
+
+    styles: List<Text> = match argument.value.text() {
+      "text" => [""]
+      "number" => [", number, ::group-off", ", number, ::.0 group-off"]
+      else => panic("no such kind")
+    }
+
+    for style in styles { values["{argument.name}{style}"] = value }
+  }
+
+  count_name = guide.at("count").opt_text() else "no count"
+  Call { count_name, count, category: categories[rows[count].category], values }
+}

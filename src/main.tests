@@ -1,7 +1,7 @@
 // These tests run the real main on a simulated machine.
 import json
 import server/scenarios { CommandResult, check_all_or_nothing, read_file, run_command, write_file }
-import ./drawn { Entries, Row, Small }
+import ./drawn { Entries, Pairs, Row, Small }
 import ./fixtures { rules_file, russian_header }
 import ./icu_reader
 
@@ -476,5 +476,61 @@ test "a drawn catalog shows the same wording afterward, and only what must be is
 
     expect approved.size + drafts.size == written
     expect result.exit_code == if left_out == 0 { 0 } else { 1 }
+  })
+}
+
+test "the guide's call shows the old wording of a drawn template, and of its outdated catalog" (
+  pairs: Pairs,
+  rows: [Row; 9],
+  number: Int?,  // If this is none, the number is the count, and the command is told to guess so.
+) with scenarios {
+  with_tool(() => {
+    write_file("xx.pot", drawn.template_for(pairs))
+    write_file("xx.po", drawn.outdated_catalog_for(pairs, rows))
+    write_file("xx.json", drawn.rules_for(rows))
+    options = "--template xx.pot{if number is none { " --guess-count" } else { "" }}"
+    result = run_command("xx.po --rules xx.json --out out --max-count 8 {options}")
+    (approved, drafts) = (saved("out/xx.json"), saved("out/drafts/xx.json"))
+    sources = saved("out/source/messages.json")
+    guides = json.parse(read_file("out/source/guide.json") else "")
+    expect guides.root().entries().map(member => "{member.name}") == sources.keys()
+
+    var written = 0, left_out = 0
+    for index, pair in pairs {
+      guide = guides.at(pair.key(index))
+      expect sources.has(pair.key(index)) == (pair.state is :current | :added)
+      if sources.get(pair.key(index)) is some(text) {
+        expect guide.at("count").has_value() == pair.source.is_plural
+        expect number is none
+          or guide.at("arguments").entries().count() == pair.placeholder_count(rows)
+        for count in 0..rows.size {
+          expect icu_reader.show(text, drawn.guided_call(guide, rows, count, number))
+            == pair.source.shown_before(drawn.source_rows(rows), count, number)
+        }
+      }
+
+      listed = result.stdout.lines()
+        .first_where(line => line.starts_with("xx.po:") and line.contains("(context \"{index}\")"))
+      if not pair.is_translated() {
+        expect listed is none
+      } else if pair.refusal(rows) is some(reason) {
+        left_out += 1
+        expect listed is some(line) and line.contains(reason)
+      } else {
+        written += 1
+        text = (if pair.translation.is_fuzzy { drafts } else { approved }).get(pair.key(index))
+          else panic("it isn't in its catalog")
+        for count in 0..rows.size {
+          expect icu_reader.show(text, drawn.guided_call(guide, rows, count, number))
+            == pair.translation.shown_before(rows, count, number)
+        }
+      }
+    }
+
+    untranslated = pairs.count(pair => pair.state is not :removed and not pair.is_translated())
+    expect result.stdout.ends_with(", {untranslated} untranslated, {left_out} left out\n")
+    expect approved.size + drafts.size == written
+    is_complete = left_out == 0 and not pairs.any(pair => pair.state is :unsupported)
+    expect result.exit_code == if is_complete { 0 } else { 1 }
   })
 }
