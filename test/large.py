@@ -1,5 +1,5 @@
 #!/usr/bin/env python3
-"""Converts a catalog far larger than real ones, and checks a range far longer than the default."""
+"""Converts a catalog and a template far larger than real ones, and checks a range far longer than the default."""
 import json
 import os
 import subprocess
@@ -26,6 +26,20 @@ assert len(converted) == MESSAGES + 2
 assert converted[f"%d thing {MESSAGES - 1}"] == (
     "{count, plural, =1 {# форма 3} one {# форма 0} few {# форма 1} many {# форма 2} other {# форма 2}}"
 ).replace("#", "{arg1, number, ::group-off}")
+
+# The same catalog, against a template that has one more message for each that's translated.
+with open("large.pot", "w", encoding="utf-8") as template:
+    template.write((EXAMPLES / "app.pot").read_text(encoding="utf-8"))
+    for index in range(2 * MESSAGES):
+        template.write(f'\n#. Note {index}\n#: a.c:{index} b.c:1\n#, c-format\nmsgid "%d thing {index}"\n')
+        template.write(f'msgid_plural "%d things {index}"\nmsgstr[0] ""\nmsgstr[1] ""\n')
+
+convert("large.po", "--template", "large.pot")
+assert json.loads(Path("new/ru.json").read_bytes()) == converted
+assert len(json.loads(Path("new/source/messages.json").read_bytes())) == 2 * MESSAGES + 3
+assert json.loads(Path("new/source/guide.json").read_bytes())["%d thing 7"] == {
+    "count": "count", "arguments": {"arg1": "number"}, "notes": ["Note 7"], "places": ["a.c:7", "b.c:1"],
+}
 
 # With a high enough limit, every count that differs is spelled out.
 convert(EXAMPLES / "fr.po", "--max-exceptions", "89999")

@@ -226,6 +226,51 @@ def compare(language, form_count, formula, guesses_count):
     return len(approved) + len(drafts), len(listed)
 
 
+def write_template(messages):
+    """Makes each message's template entry, and leaves the catalog with other flags and plural source texts."""
+    lines = []
+    for message in messages:
+        lines.append(f"#, {message.call.syntax.flag}")
+        lines += [f"msgctxt {quoted(message.context)}"] * (message.context is not None) + [f"msgid {quoted(message.source)}"]
+        lines += [f"msgid_plural {quoted(message.call.plural)}", 'msgstr[0] ""'] if message.is_plural else ['msgstr ""']
+    Path("app.pot").write_text("\n".join(lines) + "\n", encoding="utf-8")
+    outdated = re.sub(r"(?m)^#, [\w-]+", "#, qt-format", Path("old.po").read_text(encoding="utf-8"))
+    Path("old.po").write_text(re.sub(r"(?m)^msgid_plural .*", 'msgid_plural "old"', outdated), encoding="utf-8")
+
+
+def compare_with_template(language, form_count, formula, guesses_count):
+    """Shows each source message and translation with just the values that the guide asks for."""
+    messages = write_catalog(language, form_count, formula)
+    write_template(messages)
+    command = [os.environ["PROGRAM"], "old.po", "--rules", "rules.json", "--out", "new", "--template", "app.pot"]
+    options = ["--max-count", "124", "--max-exceptions", "124"] + ["--guess-count"] * guesses_count
+    subprocess.run(command + options, stdout=subprocess.DEVNULL, check=True)
+    sources, guides, approved, drafts = (
+        json.loads(Path(f"new/{name}.json").read_bytes())
+        for name in ["source/messages", "source/guide", language, f"drafts/{language}"]
+    )
+
+    old, untranslated = load_with_gettext("--use-fuzzy"), gettext.NullTranslations()
+    requests, expected = [], []
+    for message in messages:
+        call, guide = message.call, guides[message.key]
+        for count in [n for n in COUNTS if not guesses_count or n < 1000] if message.is_plural else [5]:
+            values = call.values_at(count)
+            passed = {name: str(values[name]) if kind == "text" else values[name] for name, kind in guide["arguments"].items()}
+            if guide["count"] is not None:
+                passed[guide["count"]] = count
+            requests.append((sources[message.key], passed))
+            source = untranslated.ngettext(message.source, call.plural, count) if message.is_plural else message.source
+            expected.append(call.show_old(source, count))
+            # A source message is right beyond the checked range too.
+            if count <= 124:
+                requests.append((approved.get(message.key) or drafts[message.key], passed))
+                expected.append(call.show_old(message.look_up(old, count), count))
+
+    for request, before, after in zip(requests, expected, format_with_icu(language, requests), strict=True):
+        assert after.replace("1234,50", "1234.50") == before, (language, formula, request, before, after)
+
+
 def compare_number_styles():
     """Tries each style that Python has for a number, on each of these values that it takes."""
     numbers = [0, -7, 1_234_567, 1234.56, -0.123456789]
@@ -257,3 +302,7 @@ totals = [
 converted, listed = map(sum, zip(*totals))
 print(f"{converted} messages matched, and {listed} were listed")
 assert converted > 2 * listed > 0
+
+for language in RULES:
+    for guesses_count in [False, True]:
+        compare_with_template(language, *random.choice(FORMULAS), guesses_count)
