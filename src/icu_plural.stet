@@ -36,6 +36,12 @@ pub fn write_plural(count_name: Str, plan: Plan, wordings: [Text]) -> Text {
 
 // With no translation, gettext shows the singular for just the count 1, whatever the language.
 pub fn write_source_plural(count_name: Str, singular: Str, plural: Str) -> Text {
+  proved require is_complete(singular, true) and is_complete(plural, true)
+  claim branches_in(result, count_name) == [
+    Branch { selector: :exact(1), message: singular },
+    Branch { selector: :category(:other), message: plural },
+  ]
+
   cases = [Case { selector: :exact(1), form: 0 }, Case { selector: :category(:other), form: 1 }]
   wordings: List<Text> = [singular, plural]
   write_cases(count_name, cases, wordings)

@@ -49,6 +49,9 @@ pub fn convert_plural(entry: Entry, survey: Survey, options: Options) -> Text {
 
 // Converts the entry's source text, which is what gettext shows if there's no translation.
 pub fn convert_source(entry: Entry, options: Options) -> Text {
+  claim if succeeds { keeps_source_wording(result, entry, options) }
+  claim succeeds == has_convertible_source(entry, options)
+
   source = source_of(self_translated(entry), options)
   plural = entry.source_plural else return write_form(entry.source, source, :alone)
   icu.write_source_plural(

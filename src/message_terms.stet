@@ -25,6 +25,35 @@ pub spec fn keeps_plural_wording(
     }
 }
 
+// At every count, whatever its category, ICU shows what gettext did with no translation.
+pub spec fn keeps_source_wording(text: Text, entry: Entry, options: Options) -> Bool {
+  source_of(self_translated(entry), options) returns source
+    and if entry.source_plural is some(plural) {
+      branches_in(text, source.count_name) is some(branches)
+        and branches.size == 2
+        and branches[0].selector == :exact(1)
+        and branches[1].selector == :category(:other)
+        and every count: Size, category: Category {
+          branch_for(branches, count, category) is some(branch)
+            and shows_form(
+              branch.message,
+              if count == 1 { entry.source } else { plural },
+              source,
+              :in_plural(source.count),
+            )
+        }
+    } else {
+      shows_form(text, entry.source, source, :alone)
+    }
+}
+
+// There's no reason to leave the entry's source text out.
+pub spec fn has_convertible_source(entry: Entry, options: Options) -> Bool {
+  source_of(self_translated(entry), options) returns source
+    and is_usable(entry.source, source)
+    and (entry.source_plural is not some(plural) or is_usable(plural, source))
+}
+
 spec fn shows_form(message: [u8], form: Text, source: Source, place: Place) -> Bool {
   source.syntax.parse(form) returns parsed
     and parsed.with_integers(source.integers) returns _

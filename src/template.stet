@@ -6,12 +6,33 @@ import ./po { Entry }
 
 pub type Template {
   pub readonly file_name: Text,
+  pub readonly options: Options,
   // This has the messages that were left out too.
   pub readonly entries: Map<Text, Entry>,
   pub readonly messages: List<Message>,
   pub readonly guide: Map<Text, Guide>,
   pub readonly problems: List<Problem>,
 }
+  claim every key, entry in @entries { key == po.key_of(entry) }
+  // Every source message shows its entry's source text, and has a guide.
+  claim every written in @messages {
+    @guide.has(written.key)
+      and @entries.get(written.key) is some(entry)
+      and message.keeps_source_wording(written.text, entry, @options)
+  }
+  // Every guide has a source message, and its entry's notes and places.
+  claim every key, guide in @guide {
+    @messages.any(written => written.key == key)
+      and @entries.get(key) is some(entry)
+      and guide.notes == entry.remarks.notes
+      and guide.places == entry.remarks.places
+  }
+  // An entry is written if it can be, and otherwise it's listed.
+  claim every key, entry in @entries {
+    @guide.has(key) == message.has_convertible_source(entry, @options)
+      and @guide.has(key) != @problems.any(problem => po.key_of(problem.entry) == key)
+  }
+  claim every problem in @problems { any key, _ in @entries { key == po.key_of(problem.entry) } }
 
 // What the app's programmer needs to know about one source message.
 pub data Guide { count: Text?, arguments: Map<Text, Kind>, notes: List<Text>, places: List<Text> }
@@ -19,41 +40,72 @@ pub data Guide { count: Text?, arguments: Map<Text, Kind>, notes: List<Text>, pl
 Guide is Json { writes_null = true }
 
 pub fn read(file_name: Str, bytes: [u8], options: Options) -> Template {
-  var template = Template { file_name, entries: Map(), messages: [], guide: Map(), problems: [] }
-  for entry in entries_in(bytes) {
-    template.entries[entry.key()] = entry
-    (text, call) = (
-      message.convert_source(entry, options),
-      message.call_of(entry, options),
-    ) catch Unfaithful { reason } {
-      template.problems.push(Problem { entry, reason })
-      continue
+  claim if succeeds { result.options == options }
+
+  // It has just the file's entries, and none of them is translated.
+  claim if succeeds {
+    po.parse(bytes, true) returns catalog
+      and (every _, entry in result.entries { catalog.entries.has(entry) })
+      and every entry in catalog.entries {
+        result.entries.get(entry.key()) == entry and entry.forms.all(form => form.size == 0)
+      }
+  }
+
+  entries = po.parse(bytes, keeps_remarks: true).entries
+  var template = Template {
+    file_name,
+    options,
+    entries: Map(),
+    messages: [],
+    guide: Map(),
+    problems: [],
+  }
+
+  for at, entry in entries {
+    invariant template.options == options
+    invariant every key, _ in template.entries {
+      any done in 0..at { template.entries[key] == entries[done] }
     }
 
-    template.messages.push(Message { key: entry.key(), text })
-    template.guide[entry.key()] = Guide {
-      count: call.count,
-      arguments: call.arguments,
-      notes: entry.remarks.notes,
-      places: entry.remarks.places,
+    invariant every done in entries[..at] {
+      template.entries.get(done.key()) == done and done.forms.all(form => form.size == 0)
     }
+
+    if entry.is_translated() {
+      fail po.Invalid { line: entry.line, reason: "the template has a translation" }
+    }
+
+    template.add(entry)
   }
 
   template
 }
 
-// Source text is never a draft, so the fuzzy flags are dropped.
-fn entries_in(bytes: [u8]) -> List<Entry> {
-  var entries = po.parse(bytes, keeps_remarks: true).entries
-  for edit entry in entries {
-    if entry.is_translated() {
-      fail po.Invalid { line: entry.line, reason: "the template has a translation" }
-    }
-
-    entry.flags.retain(flag => flag != "fuzzy")
+fn Template.add(edit self, entry: Entry) {
+  proved require every key, _ in @entries { key != po.key_of(entry) }
+  claim @options == old @options
+  claim every key: Text {
+    @entries.get(key) == if key == po.key_of(entry) { entry } else { (old @entries).get(key) }
   }
 
-  entries
+  key = entry.key()
+  @entries[key] = entry
+  (text, call) = (
+    message.convert_source(entry, @options),
+    message.call_of(entry, @options),
+  ) catch Unfaithful { reason } {
+    // Without its flags, it isn't reported as a draft.
+    @problems.push(Problem { entry: Entry { ..entry, flags: [] }, reason })
+    return
+  }
+
+  @messages.push(Message { key, text })
+  @guide[key] = Guide {
+    count: call.count,
+    arguments: call.arguments,
+    notes: entry.remarks.notes,
+    places: entry.remarks.places,
+  }
 }
 
 // Returns the template's entry with this one's forms, since its flags and source texts say what the
@@ -79,7 +131,11 @@ pub fn Template.untranslated_in(self, entries: [Entry]) -> Int {
   @entries.count((key, _) => not translated.has(key))
 }
 
-pub fn Template.guide_json(self) -> Text { json.pretty(json.encode(@guide)) + "\n" }
+pub fn Template.guide_json(self) -> Text {
+  claim json.means(result, @guide)
+
+  json.pretty(json.encode(@guide)) + "\n"
+}
 
 // Lists what was left out, and gives the totals.
 pub fn Template.report(self) -> List<Text> {
