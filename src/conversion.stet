@@ -55,6 +55,12 @@ pub spec fn Conversion.is_made_from(
     }
 }
 
+// One call works in every language, for drafts too.
+pub spec fn Conversion.follows(self, template: Template) -> Bool {
+  (every approved in @approved { template.describes(approved) })
+    and every draft in @drafts { template.describes(draft) }
+}
+
 // It has the entry's key, and shows the entry's wording.
 pub spec fn stands_for(
   written: Message,
@@ -110,10 +116,12 @@ pub fn convert(
   template: Template? = none,
 ) -> Conversion {
   claim result.is_made_from(entries, survey, options, template)
+  claim if template is some(app) and app.options == options { result.follows(app) }
 
   var conversion = Conversion { approved: [], drafts: [], problems: [], untranslated: 0 }
   for at, entry in entries {
     invariant conversion.is_made_from(entries[..at], survey, options, template)
+    invariant if template is some(app) and app.options == options { conversion.follows(app) }
 
     if not entry.is_translated() {
       conversion.untranslated += 1
@@ -153,6 +161,10 @@ fn convert_entry(entry: Entry, survey: Survey?, options: Options, template: Temp
     :refused(_) => not is_convertible(entry, survey, options, template)
   }
 
+  claim if result is :converted(converted) and template is some(app) and app.options == options {
+    app.describes(converted)
+  }
+
   text = {
     if template is some(app) {
       convert_forms(app.translated_by(entry), survey, options)
@@ -168,6 +180,7 @@ fn convert_entry(entry: Entry, survey: Survey?, options: Options, template: Temp
 
 fn convert_forms(entry: Entry, survey: Survey?, options: Options) -> Text {
   claim if succeeds { keeps_wording(result, entry, survey, options) }
+  claim if succeeds { message.answers_every_call(result, entry, options) }
   claim if fails { not message.is_convertible(entry, survey, options) }
 
   if entry.source_plural is none { return message.convert_plain(entry, options) }

@@ -27,17 +27,19 @@ spec fn pieces_of_parts(parts: [Part], place: Place) -> [Piece] {
   parts.flat_map(part => [piece_of(part.placeholder, place)] + text_pieces(part.text))
 }
 
-spec fn piece_of(placeholder: Placeholder, place: Place) -> Piece {
+pub spec fn piece_of(placeholder: Placeholder, place: Place) -> Piece {
   if place == :in_plural(placeholder.argument) and placeholder.style is :text | :integer(_) {
     return :count
   }
 
-  name: [u8] = match placeholder.argument {
+  :argument(name_of(placeholder.argument) + spelling_of(placeholder.style))
+}
+
+pub spec fn name_of(argument: Argument) -> [u8] {
+  match argument {
     :position(position) => "arg" + signed_decimal(position)
     :named(own) => own
   }
-
-  :argument(name + spelling_of(placeholder.style))
 }
 
 spec fn spelling_of(style: Style) -> [u8] {
@@ -49,6 +51,12 @@ spec fn spelling_of(style: Style) -> [u8] {
     :decimal(0, false) => ", number, ::precision-integer group-off"
     :decimal(places, true) => ", number, ::." + repeated_byte('0', places)
     :decimal(places, false) => ", number, ::." + repeated_byte('0', places) + " group-off"
+  }
+}
+
+pub proof fn has_no_other_pieces(wording: Wording, place: Place) {
+  claim every piece in pieces_of(wording, place) {
+    piece is :text(_) or any part in wording.parts { piece == piece_of(part.placeholder, place) }
   }
 }
 

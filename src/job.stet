@@ -34,6 +34,10 @@ pub fn run(file_name: Str, bytes: [u8], settings: Settings) -> Job {
       )
   }
 
+  claim if succeeds and settings.template is some(app) and app.options == settings.options {
+    result.conversion.follows(app)
+  }
+
   // No draft's key is among the approved messages.
   claim if succeeds and po.parse(bytes) returns catalog {
     every entry in catalog.entries {

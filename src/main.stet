@@ -54,6 +54,13 @@ claim before io.save(path, contents, _) {
   }
 }
 
+// With a template, one call works in every language.
+claim before io.save(_, _, _) {
+  any convert_all(_, settings) returned jobs {
+    settings.template is not some(app) or every job in jobs { job.conversion.follows(app) }
+  }
+}
+
 claim never uses files except [files.read, io.make_folders, io.save]
 
 spec fn is_saved_as(
@@ -115,6 +122,10 @@ fn convert_all(options: Options, settings: Settings) -> List<Job> {
         }
       }
     }
+  }
+
+  claim if succeeds and settings.template is some(app) and app.options == settings.options {
+    every job in result { job.conversion.follows(app) }
   }
 
   var jobs = List<Job>()

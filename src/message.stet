@@ -3,7 +3,7 @@ part message_call, message_source, message_terms
 
 import json
 import ./icu { Place }
-import ./icu_model { branch_for, branches_in, is_complete, shows }
+import ./icu_model { Piece, branch_for, branches_in, is_complete, shows }
 import ./plan { Plan, TooManyExceptions, misfits }
 import ./po { Entry }
 import ./rules { Category }
@@ -22,14 +22,24 @@ pub data Unfaithful { reason: Text }
 pub fn convert_plain(entry: Entry, options: Options) -> Text {
   proved require entry.source_plural is none
   claim if succeeds { keeps_plain_wording(result, entry, options) }
+  claim if succeeds { answers_every_call(result, entry, options) }
   claim succeeds == is_convertible(entry, none, options)
 
-  write_form(entry.forms[0], source_of(entry, options), :alone)
+  source = source_of(entry, options)
+  written = write_form(entry.forms[0], source, :alone)
+  prove every call: Call {
+    if is_call_for(call, entry, options) { answers_to(written, call) }
+  } by {
+    prove knows_integers(source) and is_call_from(call, source, entry.source_plural is not none)
+  }
+
+  written
 }
 
 pub fn convert_plural(entry: Entry, survey: Survey, options: Options) -> Text {
   proved require entry.source_plural is not none
   claim if succeeds { keeps_plural_wording(result, entry, survey, options) }
+  claim if succeeds { answers_every_call(result, entry, options) }
   claim if fails { not is_convertible(entry, survey, options) }
 
   // What's written is the plan that was made, so it has no more exceptions than that.
@@ -44,12 +54,22 @@ pub fn convert_plural(entry: Entry, survey: Survey, options: Options) -> Text {
   check_forms(entry, survey)
   source = source_of(entry, options)
   wordings = write_forms(entry, source, survey)
-  icu.write_plural(source.count_name, make_plan(entry, survey, wordings), wordings)
+  written = icu.write_plural(source.count_name, make_plan(entry, survey, wordings), wordings)
+  prove keeps_to([], source, :in_plural(source.count))
+  prove every call: Call {
+    if is_call_for(call, entry, options) { answers_to(written, call) }
+  } by {
+    prove knows_integers(source) and is_call_from(call, source, entry.source_plural is not none)
+    plural_answers(written, call, source)
+  }
+
+  written
 }
 
 // Converts the entry's source text, which is what gettext shows if there's no translation.
 pub fn convert_source(entry: Entry, options: Options) -> Text {
   claim if succeeds { keeps_source_wording(result, entry, options) }
+  claim if succeeds { answers_every_call(result, entry, options) }
   claim succeeds == has_convertible_source(entry, options)
 
   source = source_of(self_translated(entry), options)
@@ -89,9 +109,13 @@ fn write_forms(entry: Entry, source: Source, survey: Survey) -> List<Text> {
   }
 
   claim if succeeds { keeps_likeness(entry.forms, result, survey) }
+  claim if succeeds {
+    every wording in result { keeps_to(wording, source, :in_plural(source.count)) }
+  }
 
   var wordings: List<Text> = List.filled(entry.forms.size, "")
   for pick, _ in survey.groups {
+    invariant every wording in wordings { keeps_to(wording, source, :in_plural(source.count)) }
     invariant every done, _ in survey.groups {
       _rest.has(done)
         or (done.form < wordings.size
@@ -155,6 +179,7 @@ fn check_forms(entry: Entry, survey: Survey) {
 
 fn write_form(form: Str, source: Source, place: Place) -> Text {
   claim if succeeds { shows_form(result, form, source, place) }
+  claim if succeeds { keeps_to(result, source, place) }
   claim succeeds == is_usable(form, source)
 
   wording = parse(source.syntax, form)
@@ -174,7 +199,11 @@ fn write_form(form: Str, source: Source, place: Place) -> Text {
     }
   }
 
-  icu.write(wording.with_integers(source.integers), place)
+  spec parsed = wording
+  typed = wording.with_integers(source.integers)
+  written = icu.write(typed, place)
+  proof form_keeps_to(written, parsed, typed, source, place)
+  written
 }
 
 fn is_decimal(argument: Argument, offered: [Placeholder]) -> Bool {

@@ -53,16 +53,20 @@ pub fn source_of(entry: Entry, options: Options) -> Source {
     succeeds
   }
 
-  syntax = syntax_of(entry, options)
-  singular = parse(syntax, entry.source)
-  plural = if entry.source_plural is some(text) { parse(syntax, text) } else { Wording {} }
+  source_in(syntax_of(entry, options), entry.source, entry.source_plural, options)
+}
+
+// This isn't given the entry's forms, so it's the same in every language.
+fn source_in(syntax: Syntax, source: Text, source_plural: Text?, options: Options) -> Source {
+  singular = parse(syntax, source)
+  plural = if source_plural is some(text) { parse(syntax, text) } else { Wording {} }
   offered = offered_placeholders(singular, plural)
   check_names(offered)
 
   count = if options.guess_count { count_argument(singular, plural) } else { none }
   count_name: Name = if count is some(:named(name)) { name } else { free_count_name(offered) }
   var integers = integers_in(offered)
-  if entry.source_plural is not none { integers.push(:named(count_name)) }
+  if source_plural is not none { integers.push(:named(count_name)) }
 
   Source { syntax, offered, integers, count, count_name }
 }

@@ -87,19 +87,21 @@ spec fn is_finished(entry: Entry, survey: Survey) -> Bool {
   }
 }
 
-// Each placeholder is one of the source text's, and none shows a decimal as text.
 spec fn is_usable(form: Text, source: Source) -> Bool {
-  source.syntax.parse(form) returns wording and every part in wording.parts {
-    used = part.placeholder
-    (any offered in source.offered {
-      offered.argument == used.argument and kind_of(offered.style) == kind_of(used.style)
-    })
-      and (used.style is not :text
-        or source.integers.has(used.argument)
-        or every offered in source.offered {
-          offered.argument != used.argument or offered.style is not :decimal(_, _)
-        })
-  }
+  source.syntax.parse(form) returns wording
+    and every part in wording.parts { is_offered(part.placeholder, source) }
+}
+
+// The placeholder is one of the source text's, and doesn't show a decimal as text.
+spec fn is_offered(used: Placeholder, source: Source) -> Bool {
+  (any offered in source.offered {
+    offered.argument == used.argument and kind_of(offered.style) == kind_of(used.style)
+  })
+    and (used.style is not :text
+      or source.integers.has(used.argument)
+      or every offered in source.offered {
+        offered.argument != used.argument or offered.style is not :decimal(_, _)
+      })
 }
 
 spec fn kind_of(style: Style) -> Style {

@@ -43,9 +43,21 @@ pub fn Syntax.parse(self, text: Str) -> Wording {
 
 // `unflagged` is the user's choice for entries that have no format flag.
 pub fn of(entry: Entry, unflagged: Syntax?) -> Syntax {
+  // A translation can get its entry refused, but can't give it another syntax.
+  claim if succeeds {
+    result == chosen_for(entry.flags, entry.source, entry.source_plural, unflagged)
+  }
+
   var flagged: Syntax? = none, denied = List<Syntax>()
-  for flag in entry.flags {
-    language = flag.trim_prefix("possible-").strip_suffix("-format") else continue
+  for at, flag in entry.flags {
+    invariant every done in entry.flags[..at] {
+      named_by(done) is none or named_by(done) == flagged
+    }
+
+    invariant flagged is none or entry.flags[..at].any(done => named_by(done) == flagged)
+    invariant every syntax: Syntax { denied.has(syntax) == is_denied(syntax, entry.flags[..at]) }
+
+    language = language_in(flag) else continue
     if language.strip_prefix("no-") is some(other) {
       denied.push(syntax_denied(other))
       continue
@@ -65,6 +77,8 @@ pub fn of(entry: Entry, unflagged: Syntax?) -> Syntax {
   chosen = unflagged else guess(entry, denied)
   if denied.has(chosen) { :plain } else { chosen }
 }
+
+fn language_in(flag: Str) -> Str? { flag.trim_prefix("possible-").strip_suffix("-format") }
 
 const position_bytes = ascii_set("0123456789$")
 
@@ -133,4 +147,27 @@ fn has_brace_placeholder(text: Str) -> Bool {
       and not argument_types.any(word => after[end + 1..].trim_start().starts_with(word))
     is_name and not is_list
   })
+}
+
+// The only syntax that these flags, source texts and choice can give.
+pub spec fn chosen_for(flags: [Text], source: Text, plural: Text?, unflagged: Syntax?) -> Syntax {
+  if flags.any(flag => named_by(flag) == :printf) { return :printf }
+  if flags.any(flag => named_by(flag) == :brace) { return :brace }
+
+  has_percents = has_percent_placeholder(source) or has_percent_placeholder(plural else "")
+  chosen: Syntax = unflagged else if has_percents { :printf } else { :plain }
+  if is_denied(chosen, flags) { :plain } else { chosen }
+}
+
+spec fn named_by(flag: Text) -> Syntax? {
+  language = try language_in(flag)
+  if language.strip_prefix("no-") is none { syntax_named(language) } else { none }
+}
+
+spec fn is_denied(syntax: Syntax, flags: [Text]) -> Bool {
+  flags.any(
+    flag => language_in(flag) is some(language)
+      and language.strip_prefix("no-") is some(other)
+      and syntax_denied(other) == syntax
+  )
 }

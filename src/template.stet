@@ -1,7 +1,7 @@
 // Converts the app's gettext template into source messages, and a guide to calling them.
 import json { Json }
 import ./conversion { Message, Problem }
-import ./message { Kind, Options, Unfaithful }
+import ./message { Call, Kind, Options, Unfaithful }
 import ./po { Entry }
 
 pub type Template {
@@ -14,16 +14,17 @@ pub type Template {
   pub readonly problems: List<Problem>,
 }
   claim every key, entry in @entries { key == po.key_of(entry) }
-  // Every source message shows its entry's source text, and has a guide.
+  // Every source message shows its entry's source text, and is called as its guide says.
   claim every written in @messages {
-    @guide.has(written.key)
+    @describes(written)
       and @entries.get(written.key) is some(entry)
       and message.keeps_source_wording(written.text, entry, @options)
   }
-  // Every guide has a source message, and its entry's notes and places.
+  // Every guide has a source message, and its entry's call, notes and places.
   claim every key, guide in @guide {
     @messages.any(written => written.key == key)
       and @entries.get(key) is some(entry)
+      and message.is_call_for(guide.call(), entry, @options)
       and guide.notes == entry.remarks.notes
       and guide.places == entry.remarks.places
   }
@@ -32,12 +33,21 @@ pub type Template {
     @guide.has(key) == message.has_convertible_source(entry, @options)
       and @guide.has(key) != @problems.any(problem => po.key_of(problem.entry) == key)
   }
-  claim every problem in @problems { any key, _ in @entries { key == po.key_of(problem.entry) } }
+  claim every problem in @problems {
+    any key, _ in @entries { key == po.key_of(problem.entry) }
+  }
 
 // What the app's programmer needs to know about one source message.
 pub data Guide { count: Text?, arguments: Map<Text, Kind>, notes: List<Text>, places: List<Text> }
 
 Guide is Json { writes_null = true }
+
+spec fn Guide.call(self) -> Call { Call { count: @count, arguments: @arguments } }
+
+// The message can be shown with the call that the guide has for its key.
+pub spec fn Template.describes(self, written: Message) -> Bool {
+  @guide.get(written.key) is some(guide) and message.answers_to(written.text, guide.call())
+}
 
 pub fn read(file_name: Str, bytes: [u8], options: Options) -> Template {
   claim if succeeds { result.options == options }
