@@ -54,12 +54,6 @@ spec fn spelling_of(style: Style) -> [u8] {
   }
 }
 
-pub proof fn has_no_other_pieces(wording: Wording, place: Place) {
-  claim every piece in pieces_of(wording, place) {
-    piece is :text(_) or any part in wording.parts { piece == piece_of(part.placeholder, place) }
-  }
-}
-
 pub fn write(wording: Wording, place: Place) -> Text {
   // ICU shows exactly the wording's text and placeholders, in order.
   claim shows(result, place is :in_plural(_), pieces_of(wording, place))

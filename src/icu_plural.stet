@@ -16,6 +16,7 @@ pub fn write_plural(count_name: Str, plan: Plan, wordings: [Text]) -> Text {
   // Each of the plan's exceptions and categories is there, and nothing else is but `other`.
   claim branches_in(result, count_name) == branches_for(cases_of(plan), wordings)
 
+  // So no branch has anything but one of the wordings.
   claim branches_in(result, count_name) is some(branches) and every branch in branches {
     branch.message.size == 0 or any wording in wordings { branch.message == wording }
   }

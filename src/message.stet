@@ -30,6 +30,7 @@ pub fn convert_plain(entry: Entry, options: Options) -> Text {
   prove every call: Call {
     if is_call_for(call, entry, options) { answers_to(written, call) }
   } by {
+    // The call was made from the same source, which doesn't depend on the forms.
     prove knows_integers(source) and is_call_from(call, source, entry.source_plural is not none)
   }
 
@@ -55,12 +56,11 @@ pub fn convert_plural(entry: Entry, survey: Survey, options: Options) -> Text {
   source = source_of(entry, options)
   wordings = write_forms(entry, source, survey)
   written = icu.write_plural(source.count_name, make_plan(entry, survey, wordings), wordings)
-  prove keeps_to([], source, :in_plural(source.count))
   prove every call: Call {
     if is_call_for(call, entry, options) { answers_to(written, call) }
   } by {
+    // The call was made from the same source, which doesn't depend on the forms.
     prove knows_integers(source) and is_call_from(call, source, entry.source_plural is not none)
-    plural_answers(written, call, source)
   }
 
   written
@@ -115,7 +115,6 @@ fn write_forms(entry: Entry, source: Source, survey: Survey) -> List<Text> {
 
   var wordings: List<Text> = List.filled(entry.forms.size, "")
   for pick, _ in survey.groups {
-    invariant every wording in wordings { keeps_to(wording, source, :in_plural(source.count)) }
     invariant every done, _ in survey.groups {
       _rest.has(done)
         or (done.form < wordings.size

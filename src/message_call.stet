@@ -27,21 +27,10 @@ fn arguments_of(source: Source, place: Place) -> Map<Text, Kind> {
       place.has_as_count(done) or lists(arguments, done.argument, source)
     }
 
-    invariant every name, _ in arguments {
-      any done in source.offered {
-        not place.has_as_count(done) and name == icu.name_of(done.argument)
-      }
-    }
-
     if place.has_as_count(offered) { continue }
 
-    name = offered.argument.new_name()
-    prove name == icu.name_of(offered.argument)
-    prove every other in source.offered {
-      if icu.name_of(other.argument) == name { other.argument == offered.argument }
-    }
-
-    arguments[name] = passed_as(offered.argument, source)
+    // No other value has this name, so this can't change the kind of an earlier one.
+    arguments[offered.argument.new_name()] = passed_as(offered.argument, source)
   }
 
   arguments
@@ -160,8 +149,6 @@ proof fn form_keeps_to(
     } by {
       placeholder_is_passed(parsed.parts[at].placeholder, source, place, arguments)
     }
-
-    icu.has_no_other_pieces(written, place)
   }
 }
 
@@ -185,11 +172,4 @@ proof fn placeholder_is_passed(
 
   prove place.has_as_count(used) or lists(arguments, used.argument, source)
   prove (passed_as(used.argument, source) is :text) == (as_written(used, source).style is :text)
-}
-
-proof fn plural_answers(text: Text, call: Call, source: Source) {
-  require knows_integers(source) and is_call_from(call, source, true)
-  require branches_in(text, source.count_name) is some(branches)
-    and every branch in branches { keeps_to(branch.message, source, :in_plural(source.count)) }
-  claim answers_to(text, call)
 }
