@@ -32,14 +32,44 @@ conditions that your new system uses.
 
 | Option | Meaning |
 |-|-|
+| `--template PATH` | Convert against the app's template, and write its source text and a guide. See below. |
 | `--max-count N` | Check the counts from 0 to N. A million take about a tenth of a second. |
 | `--max-exceptions N` | Allow N exceptions in each category of a message, and not 10. |
 | `--language CODE` | Use this in place of the catalog's Language header. |
 | `--unflagged plain\|printf\|brace` | Say how to read messages that have no format flag. |
 | `--guess-count` | Write `#` for the placeholder that seems to be the count. Check the result by hand: the guess is wrong for "Line %d has errors", and `#` shows 1000 as "1,000". |
 
-It exits with 0 if every translation was carried over, 1 if some were left out, 2 for a mistake in
-the input, 3 if it couldn't write a catalog, and 101 if it couldn't print the report.
+It exits with 0 if everything was carried over, 1 if a translation or a source message was left out,
+2 for a mistake in the input, 3 if it couldn't write a file, and 101 if it couldn't print the report.
+
+## With the app's template
+
+    tmp/main examples/ru.po --rules examples/plurals.json --out tmp/new --template examples/app.pot
+
+The report then begins with the template's left-out messages, and a line such as
+`examples/app.pot: 3 source messages, 0 left out`. Two more files are written.
+
+tmp/new/source/messages.json has the source text, for the app to show where a translation is
+missing, a draft or left out. It's right under any language's conditions:
+
+    "%d file": "{count, plural, =1 {{arg1, number, ::group-off} file} other {{arg1, number, ::group-off} files}}"
+
+tmp/new/source/guide.json says how to call each message, in every language:
+
+    "%d file": {
+      "count": "count",
+      "arguments": {"arg1": "number"},
+      "notes": ["Shown under the list."],
+      "places": ["list.c:12", "list.c:40"]
+    }
+
+`count` is the name to pass the count by, or null if there's no plural. Each argument is a "number"
+or "text". The notes and places come from the template's `#.` and `#:` lines.
+
+Each translation is converted with the template's plural source text and format flags, and not its
+catalog's. It's listed if it isn't in the template, if its source text was left out, or if only one
+of the two is plural. "Untranslated" counts the template's messages that a catalog doesn't
+translate. The template itself mustn't have a translation.
 
 ## Placeholders
 It reads c, objc, php, javascript, python and python-brace formats.
@@ -78,30 +108,43 @@ Proved:
 - **Nothing is lost, or left out without cause.** Every translated entry is written under its key,
   or else is in the list of problems. It's only there if its syntax is unknown, a placeholder can't
   be read or doesn't suit the source text, a form is missing or empty, or a category needs too many
-  exceptions.
+  exceptions. With a template, these proofs take a translation's flags and source texts from there,
+  and it's also listed for the three reasons above. Which reason is printed is only tested.
+- **Source messages.** At every count, whatever its category, a source plural shows the singular for
+  1 and otherwise the plural, and has just those two branches. One with no plural shows its source
+  text. Each of the template's entries is either in both files, or else is listed, and only for its
+  syntax or its placeholders. A template with a translation is refused.
+- **One call.** With a template, every source message, approved message and draft takes its count by
+  the guide's name, and each of its branches uses only the guide's arguments, each as the guide's
+  kind. The guide has no argument that the source text lacks. That covers one run, and not the files
+  of other languages that an earlier one left.
 - **Drafts.** An entry is a draft if a `#,` line among its comments has the word fuzzy, unless an
   obsolete line comes between the two. No draft's key is among the approved messages. Telling which
   comment lines are an entry's, other ways to write the flag, and obsolete lines are only tested.
 - **Files.** A language's file is JSON with just its approved messages, and its drafts only go to
-  the drafts folder. A run that succeeds has saved both. Nothing is saved until every catalog has
-  been converted. How the two paths are spelled is only tested.
+  the drafts folder. The source messages and the guide only go to their own files. A run that
+  succeeds has saved each of them. Nothing is saved until any template and every catalog have been
+  converted. How the paths are spelled is only tested.
 
-Checked on every run, and proved to come before each save: the output isn't one of the inputs.
+Checked on every run, and proved to come before each save: the output isn't one of the inputs,
+which include the template.
 
 Only tested:
 - Reading PO files, reading and evaluating formulas and conditions, and finding a language's rules.
 - Telling a message's syntax, and reading its placeholders.
-- That a sound catalog isn't refused as a whole.
+- Finding an entry's notes and places, and counting the untranslated messages.
+- That a sound catalog or template isn't refused as a whole.
 - Passing the options on, printing the report, and the exit codes.
 - That the real ICU agrees with the model, and how it formats a number. The model has no limit on a
   message's size, but ICU4C can't load one with more than 32,768 exceptions for counts above 32,767.
-- That a crash or a failing disk leaves the approved file whole, and that links can't mix up files.
+- That a crash or a failing disk leaves the approved file and each source file whole, and that links
+  can't mix up files.
 
 Four tests try the whole conversion:
-- src/main.tests runs the command on drawn catalogs and rules, and shows the messages with a small
-  ICU formatter of its own. It needs no other tools.
+- src/main.tests runs the command on drawn catalogs, templates and rules, and shows the messages
+  with a small ICU formatter of its own. It needs no other tools.
 - test/reference.py compares what gettext, printf and Python show before with what the real ICU
-  shows after. It's skipped without msgfmt, g++ and ICU's headers.
+  shows after, with and without a template. It's skipped without msgfmt, g++ and ICU's headers.
 - test/drafts.py compares the approved messages with those that msgfmt ships, for many arrangements
   of flags, comments and obsolete entries. It's skipped without msgfmt.
 - test/headers.py compares the formula that's used with C's and Python's gettext, for repeated and
