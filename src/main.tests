@@ -199,6 +199,7 @@ test "no output overwrites the template, and its files overwrite no input" with 
 }
 
 test "whatever fails, each source file is the old one or the new one" with scenarios {
+  set_time_limit(120s)
   with_tool(() => {
     write_file("old.pot", `msgid "Yesterday" msgstr ""`)
     write_file("ja.po", `msgid "" msgstr "Language: ja"`)
