@@ -1,13 +1,15 @@
 # Notes
 
 ## Open questions about the spec
-- **Should a message go if only its singular can't be converted?** It does, and takes all of its
-  translations with it. In "One file in %s" and "%d files in %s", the singular shows the first value
-  as text, and the plural as a number. As a translation it would be listed, so as source text it is
-  too. Writing `%2$s` in the app mends it.
-- **Is an empty source text a mistake?** It's taken not to be. An empty form of a translation is
-  listed as unfinished, but an empty `msgid_plural`, or an empty `msgid` with a context, is written,
-  since gettext showed it.
+- **May a filled plural message differ from its language's, or be left out?** It has to, where the
+  variety has conditions of its own. pt counts 0 as `one` and pt_PT doesn't, so a copy of pt's
+  message would show another wording there, and break rule 1. So it's converted again for the
+  variety. If it then needs too many exceptions, rule 4 has it listed and not filled.
+- **Should a variety's plural translation with an empty form 0 be filled?** It isn't, since it's an
+  approved translation that was left out. But msgfmt drops such an entry, so gettext did show the
+  language's there. Emptying its other forms gets it filled.
+- **Should sr_RS@latin be filled from sr, even if the run has sr@latin?** It is, since varieties
+  don't fill each other. But gettext tried sr@latin first, so those gaps change to Cyrillic.
 
 ## Rules that must always hold
 1. At every whole count in the checked range, a converted message shows the wording it showed before.
@@ -23,6 +25,9 @@
    takes its count by the guide's name and uses only the guide's arguments, each as the guide's kind.
 8. At every whole count, under any language's conditions, a source message shows the wording that
    gettext showed with no translation.
+9. Filling only adds. A variety's own messages, and every other file, are as they'd be without
+   `--fill-varieties`.
+10. The order of the catalogs changes no written file.
 
 ## Other rules that a user would notice
 - The old catalogs are gettext PO files, the new ones are JSON files of ICU messages, and the
@@ -81,6 +86,10 @@
 - Source text is converted as a translation would be, with the same options. A plural has just the
   branches `=1` and `other`, even if they're alike. A message that can't be converted is listed, is
   in neither file, and makes the exit code 1.
+- That goes for a message whose singular alone can't be converted, as in "One file in %s" and
+  "%d files in %s", and it takes all of its translations with it.
+- An empty source text is no mistake. An empty `msgid_plural`, or an empty `msgid` with a context, is
+  written, since gettext showed it.
 - The guide has each source message's count, arguments, notes and places. A `#` adds no argument. The
   comments of the header or of an obsolete entry aren't the next entry's. A blank note is kept, and
   so is a repeated place. Only ASCII white space is trimmed, or parts places.
@@ -93,3 +102,19 @@
   translation. A draft is one, and so is one that's listed. Source text is never filled into a
   language's files.
 - The report begins with the template's left-out messages, and the number that were written.
+
+### With --fill-varieties
+- A variety's language is its code up to the first `_`, `-`, `@` or `.`. Only this run's catalog with
+  exactly that code fills it, so DE doesn't fill de_AT.
+- After its own messages, the variety's approved file gets each of the language's approved messages
+  for which its own entry is absent, untranslated or a draft, even a left-out one. Its drafts file
+  stays as it is, so a key can be in both.
+- The language's drafts and left-out messages fill nothing, even where they'd suit the variety's
+  conditions. A variety's approved translation that was left out isn't filled.
+- A filled plural message follows the language's formula, as gettext did, and the variety's
+  conditions. One that then needs too many exceptions is listed before the variety's totals, isn't
+  counted as filled, and makes the exit code 1.
+- If there's a plural message to fill, it's a mistake in the input for two of the variety's
+  conditions to hold at a checked count.
+- A variety's totals describe its own catalog. If its language is in the run, they're followed by the
+  number that were filled, even if that's 0.
