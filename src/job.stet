@@ -3,7 +3,7 @@ import json
 import ./conversion { Conversion }
 import ./formula { Formula }
 import ./message { Options }
-import ./po { Catalog }
+import ./po { Catalog, Entry }
 import ./rules { RulesFile }
 import ./survey { Limits, Survey, Undecided }
 import ./template { Template }
@@ -15,10 +15,18 @@ pub data Settings {
   limits: Limits,
   options: Options,
   template: Template? = none,
+  fills_varieties: Bool = false,
 }
 
-// There's only a survey if the catalog has plural messages.
-pub data Job { file_name: Text, language: Text, survey: Survey?, conversion: Conversion }
+pub data Job {
+  file_name: Text,
+  language: Text,
+  // There's only a survey if the catalog has plural messages.
+  survey: Survey?,
+  conversion: Conversion,
+  // Only filling needs these, so they're dropped unless it's asked for.
+  entries: List<Entry>,
+}
 
 // A mistake that keeps the whole catalog from being converted.
 pub data Failed { reason: Text }
@@ -69,7 +77,8 @@ pub fn run(file_name: Str, bytes: [u8], settings: Settings) -> Job {
   }
 
   converted = conversion.convert(catalog.entries, survey, settings.options, settings.template)
-  Job { file_name, language, survey, conversion: converted }
+  entries: List<Entry> = if settings.fills_varieties { take catalog.entries } else { [] }
+  Job { file_name, language, survey, conversion: converted, entries }
 }
 
 // The language becomes a file's name, so it has to be a harmless one.
