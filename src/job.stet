@@ -131,7 +131,10 @@ fn formula_of(catalog: Catalog) -> Formula {
 
 fn survey_of(catalog: Catalog, language: Str, settings: Settings) -> Survey {
   old_rules = formula_of(catalog) catch e { fail Failed { reason: "Plural-Forms: {e.reason}" } }
+  survey_for(old_rules, language, settings)
+}
 
+pub fn survey_for(old_rules: Formula, language: Str, settings: Settings) -> Survey {
   new_rules = settings.rules.for_language(language)
     else fail Failed { reason: "the rules file has nothing for {language}" }
 

@@ -1,8 +1,17 @@
-import ./fixtures { rules_file }
-import ./job { Settings }
 import ./message { Options }
 import ./rules
 import ./survey { Limits }
+
+const rules_file = """
+  \{
+    "de": \{"one": "i = 1 and v = 0"},
+    "pt": \{"one": "i = 0..1"},
+    "pt-PT": \{"one": "i = 1 and v = 0"},
+    "pt-XA": \{},
+    "pt-XB": \{"one": "n = 1..3", "few": "n = 3..4"},
+    "pt-XC": \{"one": "n = 0..3"}
+  }
+  """
 
 fn settings() -> Settings {
   Settings {
@@ -62,4 +71,55 @@ test "only the language's approved messages can fill a gap" {
     "#, c-format\n" + `msgid "Open" msgstr "%5d"`,
   )
   expect gap_count("", unapproved) == 0
+}
+
+test "a variety is only filled from a catalog with exactly its language's code" {
+  jobs = ["DE", "deu", "de_CH", "de_AT", "d"].map(code => job_for(code, open))
+  variety = job_for("de_AT@euro", "")
+  expect filling_for(variety, jobs, settings()) is none
+
+  language = job_for("de", open)
+  expect filling_for(variety, jobs + [language], settings())?.file_name == "de.po"
+  expect filling_for(language, jobs + [language], settings()) is none
+}
+
+const files = `msgid "file" msgid_plural "files" msgstr[0] "ficheiro" msgstr[1] "ficheiros"`
+
+// The variety's own formula is never the one that counts.
+fn filled(code: Str, language: Job) -> Conversion {
+  fill(job_for(code, "", "n == 7"), language, settings()).conversion
+}
+
+test "a plural message is as in its language, if the variety has no conditions of its own" {
+  language = job_for("pt", files, each("n > 1", "n != 1"))
+  expect language.conversion.approved.size == 1
+  expect filled("pt_BR", language).approved == language.conversion.approved
+}
+
+test "a plural message keeps its wording under the variety's own conditions" {
+  expect filled("pt_PT", job_for("pt", files, "n > 1")).approved.map(message => message.text)
+    == [`{count, plural, =0 {ficheiro} one {ficheiro} other {ficheiros}}`]
+}
+
+test "a message that needs too many exceptions in the variety is listed, and the rest are filled" {
+  conversion = filled("pt_XA", job_for("pt", files + open, "n > 1"))
+  expect conversion.approved.map(message => message.key) == ["Open"]
+  expect conversion.problems.map(problem => problem.reason) == [
+    `category other would need 2 exceptions (the limit is 1): count 0 shows "ficheiro", `
+      + `but count 2 shows "ficheiros"`,
+  ]
+}
+
+test "a message that the language left out isn't filled, though it would suit the variety" {
+  expect job_for("pt_XC", files, "n > 3").conversion.approved.size == 1
+
+  conversion = filled("pt_XC", job_for("pt", files, "n > 3"))
+  expect conversion.approved.is_empty() and conversion.problems.is_empty()
+}
+
+test "the variety's conditions only have to be sound if a plural message is filled" {
+  expect filled("pt_XB", job_for("pt", "{open}\n#, fuzzy\n{files}")).approved.size == 1
+  expect filled("pt_XB", job_for("pt", files)) fails job.Failed {
+    reason: "the rules for pt_XB put count 3 in both one and few",
+  }
 }
