@@ -7,6 +7,7 @@ import ./po { Catalog, Entry }
 import ./rules { RulesFile }
 import ./survey { Limits, Survey, Undecided }
 import ./template { Template }
+import ./variety { Filling }
 
 pub data Settings {
   rules: RulesFile,
@@ -26,6 +27,7 @@ pub data Job {
   conversion: Conversion,
   // Only filling needs these, so they're dropped unless it's asked for.
   entries: List<Entry>,
+  filling: Filling? = none,
 }
 
 // A mistake that keeps the whole catalog from being converted.
@@ -149,17 +151,38 @@ pub fn survey_for(old_rules: Formula, language: Str, settings: Settings) -> Surv
   }
 }
 
+// Returns the approved file, with the catalog's own messages and then any that were filled in.
+pub fn Job.approved_json(self) -> Text {
+  filling = @filling else return conversion.to_json(@conversion.approved)
+  conversion.to_json(@conversion.approved + filling.conversion.approved)
+}
+
+// Nothing was left out, of its own catalog or of what was to be filled in.
+pub fn Job.is_complete(self) -> Bool {
+  @conversion.problems.is_empty()
+    and (@filling is not some(filling) or filling.conversion.problems.is_empty())
+}
+
 // Says how the forms line up with the categories, lists what was left out, and gives the totals.
 pub fn Job.report(self) -> List<Text> {
   var lines = List<Text>()
   if @survey is some(survey) { lines.push("{@file_name}: {correspondence(survey)}") }
   for problem in @conversion.problems { lines.push(problem.report(@file_name)) }
+  if @filling is some(filling) {
+    for problem in filling.conversion.problems {
+      lines.push("{@file_name}: filling from {problem.report(filling.file_name)}")
+    }
+  }
 
   drafts = @conversion.drafts.size.with_noun("draft", "drafts")
   lines.push(
     "{@file_name}: {@conversion.approved.size} approved, {drafts}, "
       + "{@conversion.untranslated} untranslated, {@conversion.problems.size} left out"
   )
+
+  if @filling is some(filling) {
+    lines.push("{@file_name}: {filling.conversion.approved.size} filled from {filling.file_name}")
+  }
 
   lines
 }

@@ -11,6 +11,7 @@ import ./rules
 import ./survey { Limits }
 import ./syntax { Syntax }
 import ./template { Template }
+import ./variety
 
 // Converts gettext PO catalogs into JSON catalogs of ICU messages, and lists what it leaves out.
 data Options {
@@ -23,6 +24,7 @@ data Options {
   language: Text?,              // use this in place of the Language header
   unflagged: Syntax?,           // how to read messages that have no format flag
   guess_count: Bool,            // write # for the placeholder that seems to be the count
+  fill_varieties: Bool,         // fill the gaps in a catalog such as de_AT's from de's
 } where not catalogs.is_empty(), "name at least one catalog"
 
 Options is cli.Cli {
@@ -102,6 +104,7 @@ fn read_settings(options: Options) -> Settings {
     } else {
       none
     },
+    fills_varieties: options.fill_varieties,
   }
 }
 
@@ -145,7 +148,16 @@ fn convert_all(options: Options, settings: Settings) -> List<Job> {
     jobs.push(next)
   }
 
+  if settings.fills_varieties { fill_varieties(edit jobs, settings) }
   jobs
+}
+
+fn fill_varieties(edit jobs: List<Job>, settings: Settings) {
+  for at in 0..jobs.size {
+    jobs[at].filling = variety.filling_for(jobs[at], jobs, settings) catch e {
+      fail Failure.bad_input("{jobs[at].file_name}: {e.reason}")
+    }
+  }
 }
 
 fn drafts_folder(out: Path) -> Path { "{out}/drafts" }
@@ -254,7 +266,7 @@ fn save_all(jobs: [Job], source: Template?, options: Options) {
   }
 
   for job in jobs {
-    io.save(catalog_path(out, job), conversion.to_json(job.conversion.approved))
+    io.save(catalog_path(out, job), job.approved_json())
     io.save(catalog_path(drafts_folder(out), job), conversion.to_json(job.conversion.drafts))
   }
 }
@@ -279,7 +291,7 @@ fn run(options: Options) -> Bool {
   for job in jobs { print_report(job.report()) }
 
   (settings.template is not some(app) or app.problems.is_empty())
-    and jobs.all(job => job.conversion.problems.is_empty())
+    and jobs.all(job => job.is_complete())
 }
 
 fn print_report(lines: [Text]) {
