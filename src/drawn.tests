@@ -17,10 +17,12 @@ pub fn header_for(rows: [Row]) -> Text {
 }
 
 // The language is xx.
-pub fn rules_for(rows: [Row]) -> Text {
+pub fn rules_for(rows: [Row]) -> Text { "\{\"xx\": {conditions_for(rows)}}" }
+
+pub fn conditions_for(rows: [Row]) -> Text {
   var counts: List<Text> = ["99", "99", "99"]
   for count, row in rows { counts[row.category] += ",{count}" }
-  "\{\"xx\": \{\"one\": \"n = {counts[0]}\", \"few\": \"n = {counts[1]}\"}}"
+  "\{\"one\": \"n = {counts[0]}\", \"few\": \"n = {counts[1]}\"}"
 }
 
 pub table Piece | c: Str   | python: Str  | brace: Str {

@@ -762,3 +762,69 @@ test "the guide's call shows the old wording of a drawn template, and of its out
     expect result.exit_code == if is_complete { 0 } else { 1 }
   })
 }
+
+// The variety's approved file is last.
+fn files_of_drawn_run(out: Str) -> List<Text> {
+  ["xx", "drafts/xx", "drafts/xx_YY", "xx_YY"].map(
+    name => read_file("{out}/{name}.json") else panic("{name} wasn't written")
+  )
+}
+
+test "a drawn variety only gains messages, which show their old wording, in either order" (
+  entries: Entries,
+  rows: [Row; 9],
+  drawn_entries: Entries,
+  own_rows: [Row; 9],
+  limit: Small,
+) with scenarios {
+  with_tool(() => {
+    // Entries that have one position and one format have one key.
+    var own_entries = copy drawn_entries[..]
+    for at in 0..min(own_entries.size, entries.size) { own_entries[at].format = entries[at].format }
+    write_file("xx.po", drawn.catalog_for(entries, rows))
+    write_file("yy.po", drawn.catalog_for(own_entries, own_rows).replace(": xx", ": xx_YY"))
+    write_file(
+      "xx.json",
+      "\{\"xx\": {drawn.conditions_for(rows)}, \"xx-YY\": {drawn.conditions_for(own_rows)}}",
+    )
+
+    options = "--rules xx.json --max-count 8 --max-exceptions {limit}"
+    unfilled = run_command("xx.po yy.po {options} --out unfilled")
+    result = run_command("xx.po yy.po {options} --out out --fill-varieties")
+    _ = run_command("yy.po xx.po {options} --out reversed --fill-varieties")
+    expect files_of_drawn_run("reversed") == files_of_drawn_run("out")
+    expect files_of_drawn_run("unfilled")[..3] == files_of_drawn_run("out")[..3]
+
+    (own, approved) = (saved("unfilled/xx_YY.json"), saved("out/xx_YY.json"))
+    expect own.all((key, text) => approved.get(key) == text)
+
+    // gettext went by the language's formula, and the new system goes by the variety's conditions.
+    mixed = List.filled_by(9, count => Row { ..own_rows[count], form: rows[count].form })
+    var filled = 0, left_out = 0
+    for index, entry in entries {
+      listed = result.stdout.lines().first_where(
+        line => line.contains("filling from") and line.contains("(context \"{index}\")")
+      )
+      has_own =
+        own_entries.get(index) is some(rival) and rival.is_translated() and not rival.is_fuzzy
+      if has_own or not saved("out/xx.json").has(entry.key(index)) {
+        expect listed is none
+      } else if [0, 1, 2].any(category => entry.fewest_exceptions(mixed, category) > limit) {
+        left_out += 1
+        check_excess(listed else panic("it isn't listed"), entry, mixed, limit)
+      } else {
+        filled += 1
+        expect listed is none
+        for count in 0..rows.size {
+          expect icu_reader.show(approved[entry.key(index)], entry.new_call(mixed, count, 42))
+            == entry.shown_before(rows, count, 42)
+        }
+      }
+    }
+
+    expect approved.size == own.size + filled
+    expect result.stdout.lines().filter(line => not line.contains("filling from"))
+      == (unfilled.stdout + "yy.po: {filled} filled from xx.po\n").lines()
+    expect result.exit_code == if left_out == 0 { unfilled.exit_code } else { 1 }
+  })
+}
