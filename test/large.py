@@ -41,6 +41,15 @@ assert json.loads(Path("new/source/guide.json").read_bytes())["%d thing 7"] == {
     "count": "count", "arguments": {"arg1": "number"}, "notes": ["Note 7"], "places": ["a.c:7", "b.c:1"],
 }
 
+# A variety that translates every other message is filled with the rest.
+with open("variety.po", "w", encoding="utf-8") as catalog:
+    catalog.write('msgid ""\nmsgstr "Language: ru_UA\\n"\n')
+    catalog.writelines(f'msgid "%d thing {index}"\nmsgstr "своё"\n' for index in range(0, MESSAGES, 2))
+
+convert("variety.po", "large.po", "--fill-varieties")
+own = {f"%d thing {index}": "своё" for index in range(0, MESSAGES, 2)}
+assert json.loads(Path("new/ru_UA.json").read_bytes()) == {**converted, **own}
+
 # With a high enough limit, every count that differs is spelled out.
 convert(EXAMPLES / "fr.po", "--max-exceptions", "89999")
 assert json.loads(Path("new/fr.json").read_bytes())["%d file"].count("=") == 89_999 + 1

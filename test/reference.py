@@ -271,6 +271,34 @@ def compare_with_template(language, form_count, formula, guesses_count):
         assert after.replace("1234,50", "1234.50") == before, (language, formula, request, before, after)
 
 
+def compare_with_variety(language_formula, variety_formula):
+    """Shows pt_PT's filled file, whose conditions aren't pt's, beside gettext's fallback from pt_PT to pt."""
+    Path("pt.json").write_text(json.dumps({"pt": {"one": "i = 0..1"}, "pt-PT": {"one": "i = 1 and v = 0"}}))
+    messages, old = {}, None
+    for code, formula in [("pt", language_formula), ("pt_PT", variety_formula)]:
+        written = write_catalog(code, *formula)
+        shipped = load_with_gettext()
+        messages.update({each.key: each for each in written if each.look_up(shipped, 1) != each.source})
+        if old is not None:
+            shipped.add_fallback(old)
+        old = shipped
+        Path("old.po").rename(f"{code}.po")
+
+    command = [os.environ["PROGRAM"], "pt_PT.po", "pt.po", "--rules", "pt.json", "--out", "new", "--fill-varieties"]
+    subprocess.run(command + ["--max-count", "124", "--max-exceptions", "124"], stdout=subprocess.DEVNULL, check=True)
+    approved = json.loads(Path("new/pt_PT.json").read_bytes())
+    assert approved.keys() == messages.keys()
+
+    requests, expected = [], []
+    for key, message in messages.items():
+        for count in range(125) if message.is_plural else [5]:
+            requests.append((approved[key], message.call.new_values(count, False)))
+            expected.append(message.call.show_old(message.look_up(old, count), count))
+
+    for request, before, after in zip(requests, expected, format_with_icu("pt_PT", requests), strict=True):
+        assert after.replace("1234,50", "1234.50") == before, (language_formula, request, before, after)
+
+
 def compare_number_styles():
     """Tries each style that Python has for a number, on each of these values that it takes."""
     numbers = [0, -7, 1_234_567, 1234.56, -0.123456789]
@@ -306,3 +334,6 @@ assert converted > 2 * listed > 0
 for language in RULES:
     for guesses_count in [False, True]:
         compare_with_template(language, *random.choice(FORMULAS), guesses_count)
+
+for formula in FORMULAS:
+    compare_with_variety(formula, random.choice(FORMULAS))
