@@ -117,6 +117,7 @@ pub fn convert(
 ) -> Conversion {
   claim result.is_made_from(entries, survey, options, template)
   claim if template is some(app) and app.options == options { result.follows(app) }
+  claim every approved in result.approved { po.approves(entries, approved.key) }
 
   var conversion = Conversion { approved: [], drafts: [], problems: [], untranslated: 0 }
   for at, entry in entries {

@@ -1,6 +1,6 @@
 // Takes one old catalog from its bytes to its converted messages.
 import json
-import ./conversion { Conversion }
+import ./conversion { Conversion, Message }
 import ./formula { Formula }
 import ./message { Options }
 import ./po { Catalog, Entry }
@@ -55,6 +55,14 @@ pub fn run(file_name: Str, bytes: [u8], settings: Settings) -> Job {
         every approved in result.conversion.approved { approved.key != po.key_of(entry) }
       }
     }
+  }
+
+  // It isn't filled yet, and has what filling needs.
+  claim if succeeds { result.filling is none }
+  claim if succeeds and settings.fills_varieties {
+    po.parse(bytes) returns catalog
+      and result.entries == catalog.entries
+      and every approved in result.conversion.approved { po.approves(result.entries, approved.key) }
   }
 
   // The survey has the catalog's formula, its language's rules and the user's limits.
@@ -151,8 +159,14 @@ pub fn survey_for(old_rules: Formula, language: Str, settings: Settings) -> Surv
   }
 }
 
+pub spec fn Job.filled(self) -> [Message] {
+  if @filling is some(filling) { filling.conversion.approved } else { [] }
+}
+
 // Returns the approved file, with the catalog's own messages and then any that were filled in.
 pub fn Job.approved_json(self) -> Text {
+  claim conversion.is_file_of(result, @conversion.approved + @filled())
+
   filling = @filling else return conversion.to_json(@conversion.approved)
   conversion.to_json(@conversion.approved + filling.conversion.approved)
 }

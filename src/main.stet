@@ -7,11 +7,12 @@ import system
 import ./conversion { Message }
 import ./job { Job, Settings }
 import ./message
+import ./po
 import ./rules
 import ./survey { Limits }
 import ./syntax { Syntax }
 import ./template { Template }
-import ./variety
+import ./variety { Filling }
 
 // Converts gettext PO catalogs into JSON catalogs of ICU messages, and lists what it leaves out.
 data Options {
@@ -36,15 +37,15 @@ Options is cli.Cli {
 }
 
 // Nothing is saved until every catalog has been converted. Then a language's file only gets its
-// approved messages, and its drafts only go to the drafts folder. Source text and the guide only go
-// to their own two files.
+// approved messages and those that were filled in, and its drafts only go to the drafts folder.
+// Source text and the guide only go to their own two files.
 claim before io.save(path, contents, _) {
   any convert_all(options, settings) returned jobs {
     (settings.template is some(app)
         and (is_saved_as_source(path, contents, options.out.path(), app)
           or is_saved_as_guide(path, contents, options.out.path(), app)))
       or any job in jobs {
-        is_saved_as(path, contents, options.out.path(), job, job.conversion.approved)
+        is_saved_as(path, contents, options.out.path(), job, job.conversion.approved + job.filled())
           or is_saved_as(
             path,
             contents,
@@ -59,7 +60,24 @@ claim before io.save(path, contents, _) {
 // With a template, one call works in every language.
 claim before io.save(_, _, _) {
   any convert_all(_, settings) returned jobs {
-    settings.template is not some(app) or every job in jobs { job.conversion.follows(app) }
+    settings.template is not some(app) or every job in jobs {
+      job.conversion.follows(app) and every filled in job.filled() { app.describes(filled) }
+    }
+  }
+}
+
+// Nothing is filled unless that's asked for, and then never in place of a variety's own message.
+claim before io.save(_, _, _) {
+  any convert_all(options, _) returned jobs {
+    every job in jobs {
+      only_adds(job) and (options.fill_varieties or job.filling is none)
+    }
+  }
+}
+
+spec fn only_adds(job: Job) -> Bool {
+  every filled in job.filled() {
+    every own in job.conversion.approved { filled.key != own.key }
   }
 }
 
@@ -116,23 +134,48 @@ fn read_template(file: cli.File, options: message.Options) -> Template {
 }
 
 fn convert_all(options: Options, settings: Settings) -> List<Job> {
-  // Each catalog has a job, which was made from the bytes in its file.
+  // Each catalog has a job, which was made from the bytes in its file. Filling changes no other
+  // part.
   claim if succeeds {
     result.size == options.catalogs.size and every at, file in options.catalogs {
       any io.read(path, _) returned bytes {
         path == file.path() and any job.run(_, given, _) returned done {
-          given == bytes and identical(done, result[at])
+          given == bytes and identical(done, Job { ..result[at], filling: none })
         }
       }
     }
   }
 
   claim if succeeds and settings.template is some(app) and app.options == settings.options {
-    every job in result { job.conversion.follows(app) }
+    every job in result {
+      job.conversion.follows(app) and every filled in job.filled() { app.describes(filled) }
+    }
+  }
+
+  claim if succeeds {
+    every job in result {
+      only_adds(job) and (settings.fills_varieties or job.filling is none)
+    }
+  }
+
+  // Each filling is made from the jobs as they were before any was filled.
+  claim if succeeds and settings.fills_varieties {
+    any unfilled: [Job] {
+      unfilled.size == result.size and every at, job in result {
+        identical(unfilled[at], Job { ..job, filling: none })
+          and variety.is_filling_for(job.filling, unfilled[at], unfilled, settings)
+      }
+    }
   }
 
   var jobs = List<Job>()
   for file in options.catalogs {
+    invariant every job in jobs {
+      job.filling is none
+        and (not settings.fills_varieties
+          or every own in job.conversion.approved { po.approves(job.entries, own.key) })
+    }
+
     bytes = io.read(file.path()) catch e { fail Failure.bad_input("{e}") }
     next = job.run(file.text(), bytes, settings) catch e {
       fail Failure.bad_input("{file.text()}: {e.reason}")
@@ -148,15 +191,49 @@ fn convert_all(options: Options, settings: Settings) -> List<Job> {
     jobs.push(next)
   }
 
+  spec unfilled = jobs
+  prove unfilled.size == options.catalogs.size and every at, file in options.catalogs {
+    any io.read(path, _) returned bytes {
+      path == file.path() and any job.run(_, given, _) returned done {
+        given == bytes and identical(done, unfilled[at])
+      }
+    }
+  }
+
   if settings.fills_varieties { fill_varieties(edit jobs, settings) }
+  prove every at, job in jobs { identical(unfilled[at], Job { ..job, filling: none }) }
   jobs
 }
 
 fn fill_varieties(edit jobs: List<Job>, settings: Settings) {
-  for at in 0..jobs.size {
-    jobs[at].filling = variety.filling_for(jobs[at], jobs, settings) catch e {
-      fail Failure.bad_input("{jobs[at].file_name}: {e.reason}")
+  claim jobs.size == (old jobs).size and every at, job in jobs {
+    identical(job, Job { ..(old jobs)[at], filling: job.filling })
+  }
+
+  claim if succeeds {
+    every at, job in jobs {
+      variety.is_filling_for(job.filling, (old jobs)[at], old jobs, settings)
+        and (job.filling is not some(filling) or filling.is_harmless_to((old jobs)[at], settings))
     }
+  }
+
+  var fillings = List<Filling?>()
+  for at, job in jobs {
+    invariant fillings.size == at and every done, made in fillings {
+      variety.is_filling_for(made, jobs[done], jobs, settings)
+        and (made is not some(filling) or filling.is_harmless_to(jobs[done], settings))
+    }
+
+    fillings.push(variety.filling_for(job, jobs, settings) catch e {
+      fail Failure.bad_input("{job.file_name}: {e.reason}")
+    })
+  }
+
+  spec made = fillings
+  for at, filling in take fillings {
+    invariant every done in 0..at { identical(jobs[done].filling, made[done]) }
+
+    jobs[at].filling = filling
   }
 }
 
@@ -233,7 +310,7 @@ fn save_all(jobs: [Job], source: Template?, options: Options) {
   claim if succeeds {
     every job in jobs {
       (any io.save(path, contents, _) returned _ {
-        is_saved_as(path, contents, options.out.path(), job, job.conversion.approved)
+        is_saved_as(path, contents, options.out.path(), job, job.conversion.approved + job.filled())
       })
         and any io.save(path, contents, _) returned _ {
           is_saved_as(path, contents, drafts_folder(options.out.path()), job, job.conversion.drafts)
@@ -279,8 +356,10 @@ fn run(options: Options) -> Bool {
         identical(saved, jobs) and identical(source, settings.template)
       })
         and result
-          == ((settings.template is not some(app) or app.problems.size == 0)
-            and every job in jobs { job.conversion.problems.size == 0 })
+          == ((settings.template is not some(app) or app.problems.size == 0) and every job in jobs {
+            job.conversion.problems.size == 0
+              and (job.filling is not some(filling) or filling.conversion.problems.size == 0)
+          })
     }
   }
 

@@ -59,6 +59,13 @@ pub spec fn has_distinct_keys(entries: [Entry]) -> Bool {
   }
 }
 
+// One of the entries has this key, and a translation that isn't a draft.
+pub spec fn approves(entries: [Entry], key: [u8]) -> Bool {
+  any entry in entries {
+    key_of(entry) == key and not entry.flags.has("fuzzy") and entry.forms.any(form => form.size > 0)
+  }
+}
+
 // Only a template's remarks are used, so they're skipped unless they're asked for.
 pub fn parse(bytes: [u8], keeps_remarks: Bool = false) -> Catalog {
   claim if succeeds { has_distinct_keys(result.entries) }
