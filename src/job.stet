@@ -145,6 +145,12 @@ fn survey_of(catalog: Catalog, language: Str, settings: Settings) -> Survey {
 }
 
 pub fn survey_for(old_rules: Formula, language: Str, settings: Settings) -> Survey {
+  claim if succeeds {
+    result.formula == old_rules
+      and result.rules == settings.rules.for_language(language)
+      and result.limits == settings.limits
+  }
+
   new_rules = settings.rules.for_language(language)
     else fail Failed { reason: "the rules file has nothing for {language}" }
 

@@ -97,6 +97,8 @@ fn fill(variety: Job, language: Job, settings: Settings) -> Filling {
   }
 
   converted = conversion.convert(gaps, survey, settings.options, settings.template)
+
+  // The gaps that were converted are the ones that the claim speaks of.
   prove converted.is_made_from(
     gaps_among(language.entries, language.conversion.approved, variety.entries),
     survey,
