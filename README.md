@@ -33,6 +33,7 @@ conditions that your new system uses.
 | Option | Meaning |
 |-|-|
 | `--template PATH` | Convert against the app's template, and write its source text and a guide. See below. |
+| `--fill-varieties` | Fill the gaps in a catalog such as de_AT's from de's. See below. |
 | `--max-count N` | Check the counts from 0 to N. A million take about a tenth of a second. |
 | `--max-exceptions N` | Allow N exceptions in each category of a message, and not 10. |
 | `--language CODE` | Use this in place of the catalog's Language header. |
@@ -70,6 +71,23 @@ Each translation is converted with the template's plural source text and format 
 catalog's. It's listed if it isn't in the template, if its source text was left out, or if only one
 of the two is plural. "Untranslated" counts the template's messages that a catalog doesn't
 translate. The template itself mustn't have a translation.
+
+## Filling a variety from its language
+Where de_AT had no approved translation, gettext showed de's. With `--fill-varieties`, de_AT.json
+gets those messages too, if a catalog for de is in the same run. A variety's language is its code up
+to the first `_`, `-`, `@` or `.`. Its totals still describe its own catalog, and one more line
+follows them:
+
+    de_AT.po: 2 filled from de.po
+
+A message is filled if the variety's own entry is absent, untranslated or a draft. The language's
+drafts and left-out messages fill nothing, and an approved translation that was left out isn't filled.
+
+A plural message is converted again with the language's formula and the variety's conditions. So it
+can differ from the language's where the conditions do, as pt's and pt_PT's do at 0. If it then needs
+too many exceptions, it isn't filled, the exit code is 1, and it's listed before the variety's totals:
+
+    pt_PT.po: filling from pt.po:7: left out "day": category other would need 1 exception (the limit is 0): …
 
 ## Placeholders
 It reads c, objc, php, javascript, python and python-brace formats.
@@ -116,15 +134,22 @@ Proved:
   syntax or its placeholders. A template with a translation is refused.
 - **One call.** With a template, every source message, approved message and draft takes its count by
   the guide's name, and each of its branches uses only the guide's arguments, each as the guide's
-  kind. The guide has no argument that the source text lacks. That covers one run, and not the files
-  of other languages that an earlier one left.
+  kind. So does every filled message. The guide has no argument that the source text lacks. That
+  covers one run, and not the files of other languages that an earlier one left.
+- **Filling.** Nothing is filled without the option. With it, a variety is filled just if the run has
+  its language, and from that catalog. Each of the language's approved messages that the variety has
+  no approved translation for is filled or else listed with cause, and no other is. At every checked
+  count, under the variety's conditions, it shows the form that the language's formula picks. It never
+  has the key of one of the variety's own approved messages, and filling changes no catalog's own
+  messages or drafts once they're converted.
 - **Drafts.** An entry is a draft if a `#,` line among its comments has the word fuzzy, unless an
-  obsolete line comes between the two. No draft's key is among the approved messages. Telling which
-  comment lines are an entry's, other ways to write the flag, and obsolete lines are only tested.
-- **Files.** A language's file is JSON with just its approved messages, and its drafts only go to
-  the drafts folder. The source messages and the guide only go to their own files. A run that
-  succeeds has saved each of them. Nothing is saved until any template and every catalog have been
-  converted. How the paths are spelled is only tested.
+  obsolete line comes between the two. No draft's key is among its own catalog's approved messages,
+  and no draft fills a variety. Telling which comment lines are an entry's, other ways to write the
+  flag, and obsolete lines are only tested.
+- **Files.** A language's file is JSON with just its approved messages and any that were filled in,
+  and its drafts only go to the drafts folder. The source messages and the guide only go to their own
+  files. A run that succeeds has saved each of them. Nothing is saved until any template and every
+  catalog have been converted. How the paths are spelled is only tested.
 
 Checked on every run, and proved to come before each save: the output isn't one of the inputs,
 which include the template.
@@ -133,7 +158,9 @@ Only tested:
 - Reading PO files, reading and evaluating formulas and conditions, and finding a language's rules.
 - Telling a message's syntax, and reading its placeholders.
 - Finding an entry's notes and places, and counting the untranslated messages.
-- That a sound catalog or template isn't refused as a whole.
+- That a sound catalog or template isn't refused as a whole, with or without filling.
+- That the order of the catalogs changes no file, and that the files which aren't filled are the very
+  same with and without `--fill-varieties`.
 - Passing the options on, printing the report, and the exit codes.
 - That the real ICU agrees with the model, and how it formats a number. The model has no limit on a
   message's size, but ICU4C can't load one with more than 32,768 exceptions for counts above 32,767.
@@ -144,7 +171,8 @@ Four tests try the whole conversion:
 - src/main.tests runs the command on drawn catalogs, templates and rules, and shows the messages
   with a small ICU formatter of its own. It needs no other tools.
 - test/reference.py compares what gettext, printf and Python show before with what the real ICU
-  shows after, with and without a template. It's skipped without msgfmt, g++ and ICU's headers.
+  shows after, with and without a template, and for a filled variety. It's skipped without msgfmt,
+  g++ and ICU's headers.
 - test/drafts.py compares the approved messages with those that msgfmt ships, for many arrangements
   of flags, comments and obsolete entries. It's skipped without msgfmt.
 - test/headers.py compares the formula that's used with C's and Python's gettext, for repeated and
