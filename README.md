@@ -111,57 +111,58 @@ whole number for each `%d`, since Python showed 2.7 there as "2", and ICU shows 
 
 ## What's proved, and what's tested
 The proofs start from the entries, formula, conditions and placeholders as they were read, and from
-a model of how ICU reads a message, in src/icu_model.stet. They don't rule out a crash.
+a model of how ICU reads a message, in src/icu_model.stet. So they wouldn't catch a placeholder that
+was misread, or refused by mistake. They don't rule out a crash.
 
 Proved:
-- **The same wording.** At every checked count, the message that's written takes a branch that
-  shows the form which the old formula picks: its text exactly, and each of its placeholders in its
-  place, under its new name. The same holds for a message with no plural. No two values that a
-  translation may use get one name. No placeholder becomes `#`, and no named one shares the count's
-  name, unless you ask for `--guess-count`. That guess is only tested.
-- **Exceptions.** No category gets more than the limit, and the message has none but those chosen.
-  A category is only reported if no choice of wording would fit. The number in the reason is the
-  true one, and the two counts that are chosen for it are checked ones in that category, whose
-  forms are worded differently. Printing those two counts is only tested.
-- **Nothing is lost, or left out without cause.** Every translated entry is written under its key,
-  or else is in the list of problems. It's only there if its syntax is unknown, a placeholder can't
-  be read or doesn't suit the source text, a form is missing or empty, or a category needs too many
-  exceptions. With a template, these proofs take a translation's flags and source texts from there,
-  and it's also listed for the three reasons above. Which reason is printed is only tested.
-- **Source messages.** At every count, whatever its category, a source plural shows the singular for
-  1 and otherwise the plural, and has just those two branches. One with no plural shows its source
-  text. Each of the template's entries is either in both files, or else is listed, and only for its
-  syntax or its placeholders. A template with a translation is refused.
-- **One call.** With a template, every source message, approved message and draft takes its count by
-  the guide's name, and each of its branches uses only the guide's arguments, each as the guide's
-  kind. So does every filled message. The guide has no argument that the source text lacks. That
-  covers one run, and not the files of other languages that an earlier one left.
-- **Filling.** Nothing is filled without the option. With it, a variety is filled just if the run has
-  its language, and from that catalog. Each of the language's approved messages that the variety has
-  no approved translation for is filled or else listed with cause, and no other is. At every checked
-  count, under the variety's conditions, it shows the form that the language's formula picks. It never
-  has the key of one of the variety's own approved messages, and filling changes no catalog's own
-  messages or drafts once they're converted.
-- **Drafts.** An entry is a draft if a `#,` line among its comments has the word fuzzy, unless an
-  obsolete line comes between the two. No draft's key is among its own catalog's approved messages,
-  and no draft fills a variety. Telling which comment lines are an entry's, other ways to write the
-  flag, and obsolete lines are only tested.
-- **Files.** A language's file is JSON with just its approved messages and any that were filled in,
-  and its drafts only go to the drafts folder. The source messages and the guide only go to their own
-  files. A run that succeeds has saved each of them. Nothing is saved until any template and every
-  catalog have been converted. How the paths are spelled is only tested.
+- **The same wording.** At every checked count, a converted message shows the form that the old
+  formula picks. Its text is exactly the same, and each placeholder is in its place, under its new
+  name. That goes for a message with no plural too. It isn't proved that a placeholder shows the same
+  value as before.
+- **Names.** Two placeholders for different values never get the same name. Unless you ask for
+  `--guess-count`, none becomes `#`, and no named one shares the count's name.
+- **Exceptions.** No category of a translation gets more than the limit. A category is only reported
+  if no choice of wording would fit. The reason has the true number of exceptions, and its two
+  examples are checked counts in that category that were worded differently.
+- **Nothing is lost, or left out without cause.** Every translated entry is written under its key, or
+  else listed. It's only listed if its placeholders can't be read, don't suit the source text or
+  would share a name, if a form is missing or empty, or if a category needs too many exceptions. With
+  a template, it's also listed if it isn't in the template, if its source text was left out, or if
+  only one of the two is plural.
+- **Source messages.** A source message shows its source text. A plural one shows the singular for 1
+  and the plural for every other count, in any language. Each of the template's entries is in both
+  the messages and the guide, or else is listed because of its placeholders. A template with a
+  translation is refused.
+- **One call.** With a template, every message that a run writes takes its count by the guide's name,
+  and uses only the guide's arguments, each as the guide's kind. The guide has no argument that the
+  source text lacks. This doesn't cover files that an earlier run left.
+- **Filling.** A variety is only filled with `--fill-varieties`, and only from its language's catalog
+  in the same run. Each of the language's approved messages that the variety has no approved
+  translation for is filled, or else listed for one of the causes above. Nothing else is filled, and
+  none of the variety's approved messages is replaced. At every checked count, under the variety's
+  conditions, a filled message shows the form that the language's formula picks.
+- **Drafts.** An entry is a draft if one of its `#,` lines has the word fuzzy, with no obsolete (`#~`)
+  line between that and the entry. A draft is never among its catalog's approved messages, and never
+  fills a variety.
+- **Files.** A language's file is JSON with just its approved messages and any that were filled in.
+  Drafts, source messages and the guide only go to their own files. Nothing is saved until
+  everything has been converted, and a run that ends without an error has saved every file.
 
 Checked on every run, and proved to come before each save: the output isn't one of the inputs,
 which include the template.
 
 Only tested:
-- Reading PO files, reading and evaluating formulas and conditions, and finding a language's rules.
-- Telling a message's syntax, and reading its placeholders.
+- Reading PO files. That includes telling which comments are an entry's, other ways to write the
+  fuzzy flag, and obsolete entries.
+- Reading and evaluating formulas and conditions, and finding a catalog's language and its rules.
+- Telling a message's syntax, reading its placeholders, and the guess that `--guess-count` makes.
 - Finding an entry's notes and places, and counting the untranslated messages.
+- The files' paths, and that two catalogs for one language are refused before they share a file.
 - That a sound catalog or template isn't refused as a whole, with or without filling.
 - That the order of the catalogs changes no file, and that the files which aren't filled are the very
   same with and without `--fill-varieties`.
-- Passing the options on, printing the report, and the exit codes.
+- Passing the options on, and the exit codes.
+- Printing the report, including which reason and which example counts it gives for a message.
 - That the real ICU agrees with the model, and how it formats a number. The model has no limit on a
   message's size, but ICU4C can't load one with more than 32,768 exceptions for counts above 32,767.
 - That a crash or a failing disk leaves the approved file and each source file whole, and that links
