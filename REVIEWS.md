@@ -66,3 +66,48 @@ with 0 and give no warning.
 8. **A very high `--max-exceptions` can write a message that ICU4C can't load,** as 89999 did.
 9. **A variety's plural with an empty form 0 is listed and not filled,** so its users get the source
    text where they had the language's (open in NOTES.md).
+
+## 2027-01-07, a second review, at ea78b05
+No new bug was found. The code hasn't changed, so the two bugs and nine gaps above still stand.
+
+### What was tried
+- All 219 languages of ICU 72, as one CLDR plurals.json, against 41 different real formulas.
+  9.5 million lookups through the real ICU gave the old wording.
+- 1,500 drawn formulas against glibc's ngettext, and about 1,100 drawn conditions against ICU's own
+  reader. All agreed.
+- A template of 1,900 messages that xgettext took from Python's library, against Python's formatting.
+- Malformed rules files, deeply nested formulas, the options' extremes, odd language codes and file
+  names, CR line ends, a message with 20,000 placeholders, and `--guess-count` with a decimal count.
+- Four runs at once into one folder, some of them killed, and a failing sync. Every file stayed whole.
+
+### For the owner to decide
+These go on from the list above. Each was seen, and none is ruled out by README.md or NOTES.md, except
+perhaps 13. All but the last exit with 0 and give no warning.
+
+10. **A wrong Language header replaces another language's file.** gettext went by the folder, so such
+    headers went unnoticed: of 3,668 real catalogs, 54 disagree with their folder. GLib's sr@latin
+    says `sr`, so converting sr.po and then sr@latin.po, in two runs, turns sr.json from Cyrillic to
+    Latin. A Tamil catalog became en_ZA.json. Should the report name each file that's written?
+11. **A second catalog for one language erases the first, if it's in a later run.** Converting a
+    German catalog and then the app's German djangojs.po into one folder leaves only the latter's
+    messages in de.json. An empty file with `--language de` leaves `{}`.
+12. **A rerun of some languages can break the rest.** Convert de and nl with a template that has
+    "One file" and "%(n)d files", and then de alone with `--guess-count`. The guide now names the
+    count `n`, but nl.json still wants `count`. Called as the guide says, it shows just "{count}".
+13. **A formula is read as C reads it, even for a Python app.** With `plural=n-1>0`, Python's gettext
+    showed "0 fichier", C's showed "0 fichiers", and the new message follows C. They differ on
+    `!n==1` too. Other headers that the two read differently are refused, and rule 1 suggests the
+    same here. None of 120 real Plural-Forms headers has a minus or a lone `!`.
+14. **A form that no checked count uses is dropped, even if the app will need it.** Where a Russian
+    catalog has a fourth form for fractions, `other` still gets the third, and 1.5 shows
+    "1,5 файлов". A Czech catalog with no Plural-Forms loses its third form. Should these be counted?
+15. **Negative counts aren't checked.** For -1, Python's gettext picked "-1 Punkte", and ICU shows
+    "-1 Punkt".
+16. **A `%d` takes the language's own digits,** so port 8080 shows as "۸۰۸۰" in Persian. The old
+    catalogs asked for that by `%Id`, and had 8080 otherwise. That matters where a user types it in.
+17. **A file's name may not work as the locale.** pt_PT.UTF-8.json and pt_PT@euro.json are converted
+    for pt_PT's conditions. But ICU4C, given either name as it stands, uses pt's, and shows "dia" for
+    0 where it was "dias". The app has to pass plain pt_PT.
+18. **A singular with `%s` is listed if the plural has `%d` there,** as in python-format's "%s file"
+    and "%d files". The reason is puzzling: `arg1 in "%s Datei" matches no placeholder of the source
+    text`. The same message with `%(n)s` and `%(n)d` is converted.
