@@ -1,13 +1,6 @@
 # Notes
 
 ## Open questions about the spec
-- **May a filled plural message differ from its language's, or be left out?** It has to, where the
-  variety has conditions of its own. pt counts 0 as `one` and pt_PT doesn't, so a copy of pt's
-  message would show another wording there, and break rule 1. So it's converted again for the
-  variety. If it then needs too many exceptions, rule 4 has it listed and not filled.
-- **Should a variety's plural translation with an empty form 0 be filled?** It isn't, since it's an
-  approved translation that was left out. But msgfmt drops such an entry, so gettext did show the
-  language's there. Emptying its other forms gets it filled.
 - **Should sr_RS@latin be filled from sr, even if the run has sr@latin?** It is, since varieties
   don't fill each other. But gettext tried sr@latin first, so those gaps change to Cyrillic.
 
@@ -110,10 +103,11 @@
   for which its own entry is absent, untranslated or a draft, even a left-out one. Its drafts file
   stays as it is, so a key can be in both.
 - The language's drafts and left-out messages fill nothing, even where they'd suit the variety's
-  conditions. A variety's approved translation that was left out isn't filled.
+  conditions. A variety's approved translation that was left out isn't filled. That includes a plural
+  one with an empty form 0, though msgfmt dropped it. Emptying its other forms gets it filled.
 - A filled plural message follows the language's formula, as gettext did, and the variety's
-  conditions. One that then needs too many exceptions is listed before the variety's totals, isn't
-  counted as filled, and makes the exit code 1.
+  conditions, so it can differ from the language's own. One that then needs too many exceptions is
+  listed before the variety's totals, isn't counted as filled, and makes the exit code 1.
 - If there's a plural message to fill, it's a mistake in the input for two of the variety's
   conditions to hold at a checked count.
 - A variety's totals describe its own catalog. If its language is in the run, they're followed by the
