@@ -420,6 +420,39 @@ test "--unflagged reaches the template, which needs no header" with scenarios {
   })
 }
 
+const unclear =
+  "it has no format flag, and its placeholders are unclear; add a flag or use --unflagged"
+
+test "with no format flag, a word after % isn't taken for a placeholder" with scenarios {
+  with_tool(() => {
+    write_catalog(
+      "de",
+      """
+        msgid "Welcome, %user" msgstr "Willkommen, %user"
+        msgid "%ds left" msgstr "noch %d s"
+        msgid "Hi, %s!" msgstr "Hallo, %s!"
+        msgid "%d seconds" msgstr "%ds"
+        msgid "%d%% done" msgstr "%d%% fertig"
+        #, c-format
+        msgid "%dkB free" msgstr "%dkB frei"
+        """,
+    )
+
+    expect run_command("de.po {usual}") == CommandResult {
+      exit_code: 1,
+      stdout: """
+        de.po:7: left out "Welcome, %user": {unclear}
+        de.po:8: left out "%ds left": {unclear}
+        de.po: 4 approved, 0 drafts, 0 untranslated, 2 left out
+
+        """,
+    }
+
+    expect run_command("de.po {usual} --unflagged plain").exit_code == 0
+    expect saved("out/de.json")["Welcome, %user"] == "Willkommen, %user"
+  })
+}
+
 const filling: Text = "{usual} --fill-varieties"
 
 test "a variety gets the messages that it lacks from its language, if that's asked for"
