@@ -196,6 +196,31 @@ test "source text is refused where a translation would be" {
   }
 }
 
+type Letters = List<u8> where 1 <= it.size <= 4
+
+// The first ten can begin a printf placeholder.
+const word_letters = "sdiufFclhIabemrtAZ"
+
+test "with no flag, a word after % is never partly a placeholder" (letters: Letters) {
+  word = letters.map(byte => "{Char(word_letters[byte % word_letters.size])}").join("")
+  text = "{each("", "100", "%d, ")}%{word}{each("", "!", " %s")}"
+  sources: Text = each(text, "{text}|", "|{text}")
+  converted = source_text(sources) catch Unfaithful(_) { return }
+
+  // Nothing of the word is left after a placeholder.
+  expect converted.split('}').all(rest => rest.get(0) is not some('a'..='z' | 'A'..='Z'))
+}
+
+test "a placeholder that's flagged, chosen or followed by no letter is converted" {
+  text = "%{each("s", "lu", "1$d", "(who)s", ".2f", "<PRIu64>")}"
+  expect source_text("{text}s", ["c-format"]) == source_text(text) + "s"
+  expect source_text("{text}s", options: Options { unflagged: :printf }) == source_text(text) + "s"
+
+  ending = each(" s", ".", "2", "_", "é", "个")
+  expect source_text("a{text}{ending}") == "a{source_text(text)}{ending}"
+  expect source_text("{text}%%s") == source_text(text) + "%s"
+}
+
 // Spells a call as the count's name, or - if it has none, and then each argument with its kind.
 fn call(sources: Str, guess_count: Bool = false) -> Text {
   found = call_of(untranslated(sources), Options { guess_count })
