@@ -65,9 +65,10 @@
 - A translation is listed if it uses a placeholder that its source text lacks, or has as another
   type, or if either text has one with no equivalent. Showing a decimal as text has none.
 - A message is listed if two of its values would get one name, as `{0}` and `{arg1}` would.
-- With no format flag, a message is printf if its source text reads as that, and plain if nothing in
-  it looks like a placeholder. Otherwise it's listed. A `no-…-format` flag makes text of its own
-  kind of placeholder, percents or braces, and says nothing about the other kind.
+- With no format flag, a message is printf if its source texts read as that, with no ASCII letter
+  straight after a placeholder, and plain if nothing in it looks like a placeholder. Otherwise it's
+  listed. A `possible-…-format` flag counts as a format flag. A `no-…-format` flag makes text of its
+  own kind of placeholder, percents or braces, and says nothing about the other kind.
 - `<` isn't quoted, since it's plain text in ICU. FormatJS needs `ignoreTag` to read it that way.
 
 ### With a template

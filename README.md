@@ -101,6 +101,11 @@ It reads c, objc, php, javascript, python and python-brace formats.
 | `%'d`, `{:,}` | `{arg1, number, ::precision-unlimited}` |
 | `%5d`, `%x`, `%.3s`, `{a.b}`, PHP's `%'`, JavaScript's `%'` or `%f`, and the like | none, so the message is listed |
 
+With no format flag and no `--unflagged`, printf is only a guess. So a message is listed if an ASCII
+letter comes straight after a placeholder in either source text, as in "Welcome, %user" or
+"%ds left". But **a lone "%F" is still read as printf,** even if it's a date format, and so is the
+start of "%s_name".
+
 The app passes a plural message's count as `count`, as well as each placeholder's value. If the
 source text has a placeholder of that name, the count is `count_`. With `--guess-count`, a named
 placeholder that became `#` gives the count its name.

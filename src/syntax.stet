@@ -98,7 +98,12 @@ fn guess(entry: Entry, denied: [Syntax]) -> Syntax {
   sources: List<Text> = [entry.source, entry.source_plural else ""]
   if not denied.has(:printf) and sources.any(source => has_percent_placeholder(source)) {
     for source in sources {
-      _ = percent_format.parse(source) catch Unconvertible(_) { fail Unknown.unclear }
+      parsed = percent_format.parse(source) catch Unconvertible(_) { fail Unknown.unclear }
+
+      // "%user" reads as %u and "ser", and can't be told from "%ds", which is a number of seconds.
+      if parsed.parts.any(part => part.text.get(0) is some(next) and next.is_letter()) {
+        fail Unknown.unclear
+      }
     }
 
     return :printf
