@@ -453,6 +453,37 @@ test "with no format flag, a word after % isn't taken for a placeholder" with sc
   })
 }
 
+test "a catalog whose path doesn't name its header's language says where it goes" with scenarios {
+  with_tool(() => {
+    catalogs = [
+      ("po/sr@latin.po", "sr"),
+      ("locale/de/LC_MESSAGES/app.po", "de"),
+      ("locale/ta/LC_MESSAGES/app.po", "en_ZA"),
+      ("po/ca.po", "ca"),
+    ]
+    for (path, code) in catalogs {
+      write_file(path, "msgid \"\" msgstr \"Language: {code}\" msgid \"a\" msgstr \"{path}\"")
+    }
+
+    expect run_command("{catalogs.map(catalog => catalog.0).join(" ")} {usual}") == CommandResult {
+      stdout: """
+        po/sr@latin.po: its Language header says sr, so it goes to sr.json
+        po/sr@latin.po: 1 approved, 0 drafts, 0 untranslated, 0 left out
+        locale/de/LC_MESSAGES/app.po: 1 approved, 0 drafts, 0 untranslated, 0 left out
+        locale/ta/LC_MESSAGES/app.po: its Language header says en_ZA, so it goes to en_ZA.json
+        locale/ta/LC_MESSAGES/app.po: 1 approved, 0 drafts, 0 untranslated, 0 left out
+        po/ca.po: 1 approved, 0 drafts, 0 untranslated, 0 left out
+
+        """,
+    }
+
+    expect read_file("out/sr.json") == only("a", "po/sr@latin.po")
+    expect run_command("po/sr@latin.po {usual} --language de") == CommandResult {
+      stdout: "po/sr@latin.po: 1 approved, 0 drafts, 0 untranslated, 0 left out\n",
+    }
+  })
+}
+
 const filling: Text = "{usual} --fill-varieties"
 
 test "a variety gets the messages that it lacks from its language, if that's asked for"
