@@ -2,10 +2,15 @@ import ./fixtures { rules_file }
 
 const plural_entry = `msgid "a" msgid_plural "b" msgstr[0] "x" msgstr[1] "y"`
 
-fn job(header: Str, entries: Str = plural_entry, language: Text? = none) -> Job {
+fn job(
+  header: Str,
+  entries: Str = plural_entry,
+  language: Text? = none,
+  path: Str = "x.po",
+) -> Job {
   limits = Limits { max_count: 100, max_exceptions: 1 }
   settings = Settings { rules: rules.parse_file(rules_file), language, limits, options: Options {} }
-  run("x.po", "msgid \"\" msgstr {json.quote(header)}\n{entries}", settings)
+  run(path, "msgid \"\" msgstr {json.quote(header)}\n{entries}", settings)
 }
 
 test "the report has the correspondence, the problems and the totals" {
@@ -20,6 +25,23 @@ test "the report has the correspondence, the problems and the totals" {
 
 test "the user's language wins over the header's" {
   expect job(each("", "Language: fr"), language: "en").language == "en"
+}
+
+test "the command line names the language that a catalog replaces, or else its report does" {
+  near_misses: List<Text> = ["", "FR", "fr_CA", "fr@euro", "afr", "app.fr", "fr.po", "fr.pot"]
+  names = near_misses + ["fr"]
+  folders: List<Text> = each([], ["", "fr", "LC_MESSAGES"], ["..", names[each(0..names.size)]])
+  name = names[each(0..names.size)]
+  path = (folders + [name + if name == "fr" { each(".po", "") } else { ".po" }]).join("/")
+
+  // The rest of the report is as it is with --language, which never gives the warning.
+  var expected = job("Language: de", language: "fr", path: path).report()
+  expect not expected.any(line => line.contains("Language header"))
+  if not folders.has("fr") and name != "fr" {
+    expected.insert(0, "{path}: its Language header says fr, so it goes to fr.json")
+  }
+
+  expect job("Language: fr", path: path).report() == expected
 }
 
 test "a catalog needs a language that's safe as a file name" {
