@@ -47,6 +47,8 @@
   read the last. A catalog is refused if such a line ends in a backslash, since tools disagree on it.
 - Each run replaces both files of each language that it converts, even with empty ones, and leaves
   other files alone. Each file is replaced whole, but a crash can fall between two files.
+- The warning about a Language header goes by the path as it was given, split at each `/`. So app.po
+  gets one even if the working folder is de, and so does de-CH.po with the header de_CH.
 - Two catalogs for one language are refused, since they'd share a file.
 - A catalog has to be UTF-8 or ASCII. One that defines a message twice is refused.
 - With no Plural-Forms header, the formula is gettext's default, `n != 1`. If the header has a

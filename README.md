@@ -26,6 +26,13 @@ tmp/new/ru.json:
       "Hello, %s!": "Привет, {arg1}!"
     }
 
+A catalog goes to the files of the language in its Language header. **A later run replaces a
+language's files, and never merges them.** So if none of the folders in a catalog's path, nor its
+name without `.po`, is exactly that language, its report begins with a warning. That doesn't change
+the exit code, and there's none with `--language`.
+
+    po/sr@latin.po: its Language header says sr, so it goes to sr.json
+
 The rules file gives each language's conditions in CLDR's syntax, as in
 `{"en": {"one": "i = 1 and v = 0"}}`. CLDR's own plurals.json works too. They have to be the
 conditions that your new system uses.

@@ -22,6 +22,8 @@ pub data Settings {
 pub data Job {
   file_name: Text,
   language: Text,
+  // Whether the command line names that language, by --language or in the catalog's path.
+  is_language_named: Bool,
   // There's only a survey if the catalog has plural messages.
   survey: Survey?,
   conversion: Conversion,
@@ -88,7 +90,13 @@ pub fn run(file_name: Str, bytes: [u8], settings: Settings) -> Job {
 
   converted = conversion.convert(catalog.entries, survey, settings.options, settings.template)
   entries: List<Entry> = if settings.fills_varieties { take catalog.entries } else { [] }
-  Job { file_name, language, survey, conversion: converted, entries }
+  is_language_named = settings.language is not none or names_language(file_name, language)
+  Job { file_name, language, is_language_named, survey, conversion: converted, entries }
+}
+
+// As both po/de.po and locale/de/LC_MESSAGES/app.po do for de.
+fn names_language(path: Str, language: Str) -> Bool {
+  path.trim_suffix(".po").split('/').has(language)
 }
 
 // The language becomes a file's name, so it has to be a harmless one.
@@ -186,6 +194,12 @@ pub fn Job.is_complete(self) -> Bool {
 // Says how the forms line up with the categories, lists what was left out, and gives the totals.
 pub fn Job.report(self) -> List<Text> {
   var lines = List<Text>()
+
+  // gettext went by the path, so a wrong header may have gone unnoticed until now.
+  if not @is_language_named {
+    lines.push("{@file_name}: its Language header says {@language}, so it goes to {@language}.json")
+  }
+
   if @survey is some(survey) { lines.push("{@file_name}: {correspondence(survey)}") }
   for problem in @conversion.problems { lines.push(problem.report(@file_name)) }
   if @filling is some(filling) {

@@ -17,6 +17,7 @@ test "the report has the correspondence, the problems and the totals" {
   entries =
     plural_entry + "\n#, fuzzy\n" + `msgctxt "c" msgid "%s\n" msgstr "%9s" msgid "d" msgstr ""`
   expect job("Language: fr_CA", entries).report() == [
+    "x.po: its Language header says fr_CA, so it goes to fr_CA.json",
     "x.po: for counts 0 to 100, one is form 0 or 1, other is form 1",
     `x.po:4: left out draft "%s\n" (context "c"): the placeholder "%9s" has no equivalent`,
     "x.po: 1 approved, 0 drafts, 1 untranslated, 1 left out",
@@ -57,8 +58,10 @@ test "a catalog needs a language that's safe as a file name" {
 }
 
 test "a catalog with no plural messages needs no formula and no rules" {
-  expect job("Language: xx\nPlural-Forms: nplurals=INTEGER;", `msgid "a" msgstr "b"`).report()
-    == ["x.po: 1 approved, 0 drafts, 0 untranslated, 0 left out"]
+  expect job("Language: xx\nPlural-Forms: nplurals=INTEGER;", `msgid "a" msgstr "b"`).report() == [
+    "x.po: its Language header says xx, so it goes to xx.json",
+    "x.po: 1 approved, 0 drafts, 0 untranslated, 0 left out",
+  ]
 }
 
 test "rules that are missing or can't be followed stop the catalog" {

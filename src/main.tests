@@ -631,11 +631,15 @@ test "catalogs are matched by their codes, and named as they were given" with sc
     expect run_command("po/valencian.po po/catalan.po po/swiss.po po/german.po {filling}")
       == CommandResult {
         stdout: """
+          po/valencian.po: its Language header says ca@valencia, so it goes to ca@valencia.json
           po/valencian.po: 1 approved, 0 drafts, 0 untranslated, 0 left out
           po/valencian.po: 1 filled from po/catalan.po
+          po/catalan.po: its Language header says ca, so it goes to ca.json
           po/catalan.po: 2 approved, 0 drafts, 0 untranslated, 0 left out
+          po/swiss.po: its Language header says de-CH, so it goes to de-CH.json
           po/swiss.po: 1 approved, 0 drafts, 0 untranslated, 0 left out
           po/swiss.po: 0 filled from po/german.po
+          po/german.po: its Language header says de, so it goes to de.json
           po/german.po: 1 approved, 0 drafts, 0 untranslated, 0 left out
 
           """,
