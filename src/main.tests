@@ -593,6 +593,78 @@ test "a left-out draft is filled, and a left-out approved translation isn't" wit
   })
 }
 
+test "a variety with an @ ending is filled in gettext's order" with scenarios {
+  with_tool(() => {
+    write_catalog("sr_RS@latin", `msgid "Save" msgstr "Sačuvaj"`)
+    write_catalog("sr@latin", `msgid "Open" msgstr "Otvori"`)
+    write_catalog("sr_RS", `msgid "Open" msgstr "Отвори (РС)" msgid "Quit" msgstr "Изађи (РС)"`)
+    write_catalog(
+      "sr",
+      """
+        msgid "Open" msgstr "Отвори" msgid "Quit" msgstr "Изађи"
+        msgid "Help" msgstr "Помоћ" msgid "Save" msgstr "Сачувај"
+        """,
+    )
+
+    expect run_command("sr_RS@latin.po sr.po sr_RS.po sr@latin.po {filling}") == CommandResult {
+      stdout: """
+        sr_RS@latin.po: 1 approved, 0 drafts, 0 untranslated, 0 left out
+        sr_RS@latin.po: 1 filled from sr@latin.po
+        sr_RS@latin.po: 1 filled from sr_RS.po
+        sr_RS@latin.po: 1 filled from sr.po
+        sr.po: 4 approved, 0 drafts, 0 untranslated, 0 left out
+        sr_RS.po: 2 approved, 0 drafts, 0 untranslated, 0 left out
+        sr_RS.po: 2 filled from sr.po
+        sr@latin.po: 1 approved, 0 drafts, 0 untranslated, 0 left out
+        sr@latin.po: 3 filled from sr.po
+
+        """,
+    }
+
+    expect saved("out/sr_RS@latin.json").values() == ["Sačuvaj", "Otvori", "Изађи (РС)", "Помоћ"]
+  })
+}
+
+test "a left-out translation keeps later catalogs from filling a gap, and a draft doesn't"
+    with scenarios {
+  with_tool(() => {
+    write_catalog("sr", `msgid "Row %d" msgstr "Ред %d" msgid "Open" msgstr "Отвори"`)
+    write_catalog(
+      "sr@latin",
+      """
+        #, c-format
+        msgid "Row %d" msgstr "Red %5d"
+        #, fuzzy
+        msgid "Open" msgstr "Otvori"
+        """,
+    )
+    write_catalog("sr_RS@latin", `msgid "Save" msgstr "Sačuvaj"`)
+    write_catalog("ca_ES@valencia", `msgid "Quit" msgstr ""`)
+    write_catalog("ca@valencia", `msgid "Quit" msgstr "Ix"`)
+
+    catalogs = "sr.po sr@latin.po sr_RS@latin.po ca_ES@valencia.po ca@valencia.po"
+    expect run_command("{catalogs} {filling}") == CommandResult {
+      exit_code: 1,
+      stdout: """
+        sr.po: 2 approved, 0 drafts, 0 untranslated, 0 left out
+        sr@latin.po:8: left out "Row %d": the placeholder "%5d" has no equivalent
+        sr@latin.po: 0 approved, 1 draft, 0 untranslated, 1 left out
+        sr@latin.po: 1 filled from sr.po
+        sr_RS@latin.po: 1 approved, 0 drafts, 0 untranslated, 0 left out
+        sr_RS@latin.po: 0 filled from sr@latin.po
+        sr_RS@latin.po: 1 filled from sr.po
+        ca_ES@valencia.po: 0 approved, 0 drafts, 1 untranslated, 0 left out
+        ca_ES@valencia.po: 1 filled from ca@valencia.po
+        ca@valencia.po: 1 approved, 0 drafts, 0 untranslated, 0 left out
+
+        """,
+    }
+
+    expect saved("out/sr_RS@latin.json").values() == ["Sačuvaj", "Отвори"]
+    expect read_file("out/ca_ES@valencia.json") == only("Quit", "Ix")
+  })
+}
+
 test "varieties don't fill each other, and nor does an earlier run's file" with scenarios {
   with_tool(() => {
     write_catalog("de_AT", `msgid "January" msgstr "Jänner"`)
