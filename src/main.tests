@@ -968,3 +968,79 @@ test "a drawn variety only gains messages, which show their old wording, in eith
     expect result.exit_code == if left_out == 0 { unfilled.exit_code } else { 1 }
   })
 }
+
+// gettext tries the first of these, and then the others in order.
+const chain: List<Text> = ["xx_YY@z", "xx@z", "xx_YY", "xx"]
+
+test "the first of a drawn chain's catalogs with an approved translation decides each gap" (
+  catalogs: [Entries; 4],
+  rows: [[Row; 9]; 4],
+  is_in_run: [Bool; 4],
+  limit: Small,
+) with scenarios {
+  with_tool(() => {
+    // With one format, entries that have one position have one key.
+    entries = catalogs.map(own => own.map(entry => drawn.Entry { ..entry, format: :c }))
+    present = [0, 1, 2, 3].filter(at => at == 0 or is_in_run[at])
+    for at in present {
+      write_file(
+        "{chain[at]}.po",
+        drawn.catalog_for(entries[at], rows[at]).replace(": xx", ": {chain[at]}"),
+      )
+    }
+
+    conditions = present.map(at => "\"{chain[at]}\": {drawn.conditions_for(rows[at])}")
+    write_file("xx.json", "\{{conditions.join(", ")}}")
+    files = present.map(at => "{chain[at]}.po")
+    options = "--rules xx.json --max-count 8 --max-exceptions {limit}"
+    unfilled = run_command("{files.join(" ")} {options} --out unfilled")
+    result = run_command("{files.join(" ")} {options} --out out --fill-varieties")
+    _ = run_command("{files.reversed().join(" ")} {options} --out reversed --fill-varieties")
+    expect read_file("reversed/xx_YY@z.json") == read_file("out/xx_YY@z.json")
+
+    (own, approved) = (saved("unfilled/xx_YY@z.json"), saved("out/xx_YY@z.json"))
+    expect own.all((key, text) => approved.get(key) == text)
+
+    report = result.stdout.lines().filter(line => line.starts_with("xx_YY@z.po: "))
+    listed = report.filter(line => line.contains("filling from"))
+    var totals = List<Text>(), all_filled = 0, left_out = 0
+    for at in present[1..] {
+      mixed = List.filled_by(9, count => Row { ..rows[0][count], form: rows[at][count].form })
+      var filled = 0
+      for index, entry in entries[at] {
+        deciding = present.first_where(
+          tried => entries[tried].get(index) is some(it) and it.is_translated() and not it.is_fuzzy
+        )
+        if deciding != at or not saved("unfilled/{chain[at]}.json").has(entry.key(index)) {
+          continue
+        }
+
+        if [0, 1, 2].any(category => entry.fewest_exceptions(mixed, category) > limit) {
+          line = listed.get(left_out) else panic("it isn't listed")
+          expect line.contains("from {chain[at]}.po:") and line.contains("(context \"{index}\")")
+          check_excess(line, entry, mixed, limit)
+          left_out += 1
+          continue
+        }
+
+        filled += 1
+        text = approved.get(entry.key(index)) else panic("it isn't filled")
+        for count in 0..9 {
+          expect icu_reader.show(text, entry.new_call(mixed, count, 42))
+            == entry.shown_before(rows[at], count, 42)
+        }
+      }
+
+      totals.push("xx_YY@z.po: {filled} filled from {chain[at]}.po")
+      all_filled += filled
+    }
+
+    expect approved.size == own.size + all_filled and listed.size == left_out
+    usual_report = unfilled.stdout.lines().filter(line => line.starts_with("xx_YY@z.po: "))
+    expect report.join("\n")
+      == (usual_report[..usual_report.size - 1] + listed + usual_report.last_items(1)).join("\n")
+        + totals.map(line => "\n{line}").join("")
+    expect result.exit_code
+      == if result.stdout.contains("filling from") { 1 } else { unfilled.exit_code }
+  })
+}

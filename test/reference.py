@@ -2,6 +2,7 @@
 """Compares what gettext shows for generated catalogs with what ICU shows once they're converted."""
 import ctypes
 import gettext
+import itertools
 import json
 import os
 import random
@@ -9,6 +10,7 @@ import re
 import shutil
 import subprocess
 import sys
+import tempfile
 from dataclasses import dataclass
 from pathlib import Path
 
@@ -271,23 +273,26 @@ def compare_with_template(language, form_count, formula, guesses_count):
         assert after.replace("1234,50", "1234.50") == before, (language, formula, request, before, after)
 
 
-def compare_with_variety(language_formula, variety_formula):
-    """Shows pt_PT's filled file, whose conditions aren't pt's, beside gettext's fallback from pt_PT to pt."""
+def compare_with_variety(variety, formulas):
+    """Shows a variety's filled file, whose conditions aren't pt's, beside gettext's own search of the catalogs.
+
+    `formulas` has one for each catalog. Where a key is plural in only some of them, it's called as in the last.
+    """
     Path("pt.json").write_text(json.dumps({"pt": {"one": "i = 0..1"}, "pt-PT": {"one": "i = 1 and v = 0"}}))
-    messages, old = {}, None
-    for code, formula in [("pt", language_formula), ("pt_PT", variety_formula)]:
+    folder, messages = tempfile.mkdtemp(dir="."), {}
+    for code, formula in formulas.items():
         written = write_catalog(code, *formula)
         shipped = load_with_gettext()
         messages.update({each.key: each for each in written if each.look_up(shipped, 1) != each.source})
-        if old is not None:
-            shipped.add_fallback(old)
-        old = shipped
         Path("old.po").rename(f"{code}.po")
+        os.renames("old.mo", f"{folder}/{code}/LC_MESSAGES/app.mo")
 
-    command = [os.environ["PROGRAM"], "pt_PT.po", "pt.po", "--rules", "pt.json", "--out", "new", "--fill-varieties"]
-    subprocess.run(command + ["--max-count", "124", "--max-exceptions", "124"], stdout=subprocess.DEVNULL, check=True)
-    approved = json.loads(Path("new/pt_PT.json").read_bytes())
-    assert approved.keys() == messages.keys()
+    old = gettext.translation("app", folder, [variety])
+    command = [os.environ["PROGRAM"], *(f"{code}.po" for code in formulas), "--rules", "pt.json", "--out", "new"]
+    options = ["--fill-varieties", "--max-count", "124", "--max-exceptions", "124"]
+    subprocess.run(command + options, stdout=subprocess.DEVNULL, check=True)
+    approved = json.loads(Path(f"new/{variety}.json").read_bytes())
+    assert approved.keys() == messages.keys(), (variety, [*formulas])
 
     requests, expected = [], []
     for key, message in messages.items():
@@ -296,7 +301,7 @@ def compare_with_variety(language_formula, variety_formula):
             expected.append(message.call.show_old(message.look_up(old, count), count))
 
     for request, before, after in zip(requests, expected, format_with_icu("pt_PT", requests), strict=True):
-        assert after.replace("1234,50", "1234.50") == before, (language_formula, request, before, after)
+        assert after.replace("1234,50", "1234.50") == before, (formulas, request, before, after)
 
 
 def compare_number_styles():
@@ -336,4 +341,8 @@ for language in RULES:
         compare_with_template(language, *random.choice(FORMULAS), guesses_count)
 
 for formula in FORMULAS:
-    compare_with_variety(formula, random.choice(FORMULAS))
+    compare_with_variety("pt_PT", {"pt": formula, "pt_PT": random.choice(FORMULAS)})
+
+for size in [1, 2, 3]:
+    for others in itertools.combinations(["pt", "pt_PT", "pt@old"], size):
+        compare_with_variety("pt_PT@old", {code: random.choice(FORMULAS) for code in [*others, "pt_PT@old"]})
