@@ -1,8 +1,7 @@
 # Notes
 
 ## Open questions about the spec
-- **Should sr_RS@latin be filled from sr, even if the run has sr@latin?** It is, since varieties
-  don't fill each other. But gettext tried sr@latin first, so those gaps change to Cyrillic.
+None.
 
 ## Rules that must always hold
 1. At every whole count in the checked range, a converted message shows the wording it showed before.
@@ -21,6 +20,7 @@
 9. Filling only adds. A variety's own messages, and every other file, are as they'd be without
    `--fill-varieties`.
 10. The order of the catalogs changes no written file.
+11. A filled gap shows the wording that gettext showed there, among the catalogs that may fill it.
 
 ## Other rules that a user would notice
 - The old catalogs are gettext PO files, the new ones are JSON files of ICU messages, and the
@@ -100,18 +100,27 @@
 - The report begins with the template's left-out messages, and the number that were written.
 
 ### With --fill-varieties
-- A variety's language is its code up to the first `_`, `-`, `@` or `.`. Only this run's catalog with
-  exactly that code fills it, so DE doesn't fill de_AT.
-- After its own messages, the variety's approved file gets each of the language's approved messages
-  for which its own entry is absent, untranslated or a draft, even a left-out one. Its drafts file
+- A variety's language is its code up to the first `_`, `-`, `@` or `.`, and its ending is all from
+  the first `@`. With an ending, its fallbacks are its language with that ending, its code without
+  the ending, and its language. Otherwise its language is the only one. It's never its own fallback,
+  and none is tried twice.
+- Only this run's catalog with exactly a fallback's code fills it, so DE doesn't fill de_AT, and
+  sr_RS doesn't fill sr_RS.UTF-8@latin.
+- A gap is a key for which the variety's own entry is absent, untranslated or a draft, even a
+  left-out one. The first fallback whose own catalog has an approved translation decides it. What
+  was filled into a fallback doesn't count.
+- The variety's approved file has its own messages, and then each fallback's in turn. Its drafts file
   stays as it is, so a key can be in both.
-- The language's drafts and left-out messages fill nothing, even where they'd suit the variety's
-  conditions. A variety's approved translation that was left out isn't filled. That includes a plural
-  one with an empty form 0, though msgfmt dropped it. Emptying its other forms gets it filled.
-- A filled plural message follows the language's formula, as gettext did, and the variety's
-  conditions, so it can differ from the language's own. One that then needs too many exceptions is
-  listed before the variety's totals, isn't counted as filled, and makes the exit code 1.
-- If there's a plural message to fill, it's a mistake in the input for two of the variety's
-  conditions to hold at a checked count.
-- A variety's totals describe its own catalog. If its language is in the run, they're followed by the
-  number that were filled, even if that's 0.
+- A fallback's drafts and left-out messages fill nothing, even where they'd suit the variety's
+  conditions. An approved translation that was left out, of the variety or of a fallback, keeps any
+  later catalog from filling that key. That includes a plural one with an empty form 0, though msgfmt
+  dropped it. Emptying its other forms gets it filled.
+- A filled plural message follows its fallback's formula, as gettext did, and the variety's
+  conditions, so it can differ from the fallback's own. One that then needs too many exceptions is
+  listed before the variety's totals, isn't filled by any catalog, and makes the exit code 1.
+- If there's a plural message to fill, it's a mistake in the input for the variety's rules to be
+  missing, or for two of its conditions to hold at a checked count. sr_RS@latin's are its own,
+  sr_RS's or sr's, and never sr@latin's.
+- A variety's totals describe its own catalog. They're followed by the number that were filled from
+  each fallback in the run, even if that's 0. Those lines, and the ones that list what couldn't be
+  filled, are in the fallbacks' order.

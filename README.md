@@ -96,6 +96,12 @@ too many exceptions, it isn't filled, the exit code is 1, and it's listed before
 
     pt_PT.po: filling from pt.po:7: left out "day": category other would need 1 exception (the limit is 0): …
 
+A code with `@` has up to three fallbacks, in gettext's order: its language with the same `@` ending,
+the code without that ending, and its language. For sr_RS@latin, that's sr@latin, sr_RS and sr. The
+first in the run whose own catalog has an approved translation decides a gap, and fills it as above,
+with its own formula. If that translation was left out, or is listed while filling, no later catalog
+fills the gap. Each fallback in the run gets its own lines, in that order.
+
 ## Placeholders
 It reads c, objc, php, javascript, python and python-brace formats.
 

@@ -29,7 +29,7 @@ pub data Job {
   conversion: Conversion,
   // Only filling needs these, so they're dropped unless it's asked for.
   entries: List<Entry>,
-  filling: Filling? = none,
+  fillings: List<Filling> = [],
 }
 
 // A mistake that keeps the whole catalog from being converted.
@@ -60,7 +60,7 @@ pub fn run(file_name: Str, bytes: [u8], settings: Settings) -> Job {
   }
 
   // It isn't filled yet, and has what filling needs.
-  claim if succeeds { result.filling is none }
+  claim if succeeds { result.fillings.size == 0 }
   claim if succeeds and settings.fills_varieties {
     po.parse(bytes) returns catalog
       and result.entries == catalog.entries
@@ -174,21 +174,23 @@ pub fn survey_for(old_rules: Formula, language: Str, settings: Settings) -> Surv
 }
 
 pub spec fn Job.filled(self) -> [Message] {
-  if @filling is some(filling) { filling.conversion.approved } else { [] }
+  @fillings.flat_map(filling => filling.conversion.approved)
 }
 
 // Returns the approved file, with the catalog's own messages and then any that were filled in.
 pub fn Job.approved_json(self) -> Text {
   claim conversion.is_file_of(result, @conversion.approved + @filled())
 
-  filling = @filling else return conversion.to_json(@conversion.approved)
-  conversion.to_json(@conversion.approved + filling.conversion.approved)
+  if @fillings.is_empty() { return conversion.to_json(@conversion.approved) }
+  conversion.to_json(
+    @conversion.approved + @fillings.flat_map(filling => filling.conversion.approved)
+  )
 }
 
 // Nothing was left out, of its own catalog or of what was to be filled in.
 pub fn Job.is_complete(self) -> Bool {
   @conversion.problems.is_empty()
-    and (@filling is not some(filling) or filling.conversion.problems.is_empty())
+    and @fillings.all(filling => filling.conversion.problems.is_empty())
 }
 
 // Says how the forms line up with the categories, lists what was left out, and gives the totals.
@@ -202,7 +204,7 @@ pub fn Job.report(self) -> List<Text> {
 
   if @survey is some(survey) { lines.push("{@file_name}: {correspondence(survey)}") }
   for problem in @conversion.problems { lines.push(problem.report(@file_name)) }
-  if @filling is some(filling) {
+  for filling in @fillings {
     for problem in filling.conversion.problems {
       lines.push("{@file_name}: filling from {problem.report(filling.file_name)}")
     }
@@ -214,7 +216,7 @@ pub fn Job.report(self) -> List<Text> {
       + "{@conversion.untranslated} untranslated, {@conversion.problems.size} left out"
   )
 
-  if @filling is some(filling) {
+  for filling in @fillings {
     lines.push("{@file_name}: {filling.conversion.approved.size} filled from {filling.file_name}")
   }
 

@@ -70,7 +70,7 @@ claim before io.save(_, _, _) {
 claim before io.save(_, _, _) {
   any convert_all(options, _) returned jobs {
     every job in jobs {
-      only_adds(job) and (options.fill_varieties or job.filling is none)
+      only_adds(job) and (options.fill_varieties or job.fillings.size == 0)
     }
   }
 }
@@ -140,7 +140,7 @@ fn convert_all(options: Options, settings: Settings) -> List<Job> {
     result.size == options.catalogs.size and every at, file in options.catalogs {
       any io.read(path, _) returned bytes {
         path == file.path() and any job.run(_, given, _) returned done {
-          given == bytes and identical(done, Job { ..result[at], filling: none })
+          given == bytes and identical(done, Job { ..result[at], fillings: [] })
         }
       }
     }
@@ -154,7 +154,7 @@ fn convert_all(options: Options, settings: Settings) -> List<Job> {
 
   claim if succeeds {
     every job in result {
-      only_adds(job) and (settings.fills_varieties or job.filling is none)
+      only_adds(job) and (settings.fills_varieties or job.fillings.size == 0)
     }
   }
 
@@ -162,8 +162,8 @@ fn convert_all(options: Options, settings: Settings) -> List<Job> {
   claim if succeeds and settings.fills_varieties {
     any unfilled: [Job] {
       unfilled.size == result.size and every at, job in result {
-        identical(unfilled[at], Job { ..job, filling: none })
-          and variety.is_filling_for(job.filling, unfilled[at], unfilled, settings)
+        identical(unfilled[at], Job { ..job, fillings: [] })
+          and variety.are_fillings_for(job.fillings, unfilled[at], unfilled, settings)
       }
     }
   }
@@ -171,7 +171,7 @@ fn convert_all(options: Options, settings: Settings) -> List<Job> {
   var jobs = List<Job>()
   for file in options.catalogs {
     invariant every job in jobs {
-      job.filling is none
+      job.fillings.size == 0
         and (not settings.fills_varieties
           or every own in job.conversion.approved { po.approves(job.entries, own.key) })
     }
@@ -207,29 +207,29 @@ fn convert_all(options: Options, settings: Settings) -> List<Job> {
 
 fn fill_varieties(edit jobs: List<Job>, settings: Settings) {
   claim jobs.size == (old jobs).size and every at, job in jobs {
-    identical(job, Job { ..(old jobs)[at], filling: job.filling })
+    identical(job, Job { ..(old jobs)[at], fillings: job.fillings })
   }
 
   claim if succeeds {
     every at, job in jobs {
-      variety.is_filling_for(job.filling, (old jobs)[at], old jobs, settings)
-        and (job.filling is not some(filling) or filling.is_harmless_to((old jobs)[at], settings))
+      variety.are_fillings_for(job.fillings, (old jobs)[at], old jobs, settings)
+        and every filling in job.fillings { filling.is_harmless_to((old jobs)[at], settings) }
     }
   }
 
-  var fillings = List<Filling?>()
+  var fillings = List<List<Filling>>()
   for at, job in jobs {
     invariant fillings.size == at and every done, made in fillings {
-      variety.is_filling_for(made, jobs[done], jobs, settings)
-        and (made is not some(filling) or filling.is_harmless_to(jobs[done], settings))
+      variety.are_fillings_for(made, jobs[done], jobs, settings)
+        and every filling in made { filling.is_harmless_to(jobs[done], settings) }
     }
 
-    fillings.push(variety.filling_for(job, jobs, settings) catch e {
+    fillings.push(variety.fillings_for(job, jobs, settings) catch e {
       fail Failure.bad_input("{job.file_name}: {e.reason}")
     })
   }
 
-  for at, filling in take fillings { jobs[at].filling = filling }
+  for at, made in take fillings { jobs[at].fillings = made }
 }
 
 fn drafts_folder(out: Path) -> Path { "{out}/drafts" }
@@ -353,7 +353,7 @@ fn run(options: Options) -> Bool {
         and result
           == ((settings.template is not some(app) or app.problems.size == 0) and every job in jobs {
             job.conversion.problems.size == 0
-              and (job.filling is not some(filling) or filling.conversion.problems.size == 0)
+              and every filling in job.fillings { filling.conversion.problems.size == 0 }
           })
     }
   }

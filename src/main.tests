@@ -665,7 +665,8 @@ test "a left-out translation keeps later catalogs from filling a gap, and a draf
   })
 }
 
-test "varieties don't fill each other, and nor does an earlier run's file" with scenarios {
+test "varieties with no @ don't fill each other, and nor does an earlier run's file"
+    with scenarios {
   with_tool(() => {
     write_catalog("de_AT", `msgid "January" msgstr "Jänner"`)
     write_catalog("de_CH", `msgid "Close" msgstr "Schliessen"`)

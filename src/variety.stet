@@ -1,4 +1,4 @@
-// Fills the gaps in a variety's catalog, such as de_AT's, from its language's, as gettext did.
+// Fills the gaps in a variety's catalog, such as de_AT's, from its fallbacks, as gettext did.
 import ./conversion { Conversion, Message }
 import ./job { Job, Settings }
 import ./po { Entry }
@@ -10,21 +10,17 @@ pub data Filling { file_name: Text, survey: Survey?, conversion: Conversion }
 
 const separators = ascii_set("_-@.")
 
-// The job has a filling just if its language is among the jobs, and then it's made from that one.
-pub spec fn is_filling_for(
-  filling: Filling?,
+// There's a filling from each of the variety's fallbacks that's among the jobs, in their order.
+pub spec fn are_fillings_for(
+  fillings: [Filling],
   variety: Job,
   jobs: [Job],
   settings: Settings,
 ) -> Bool {
   opaque
-  if filling is some(made) {
-    any language in jobs {
-      is_language_of(language.language, variety.language)
-        and made.is_made_from(variety, language, settings)
-    }
-  } else {
-    every other in jobs { not is_language_of(other.language, variety.language) }
+  fallbacks = fallbacks_among(jobs, variety.language)
+  fillings.size == fallbacks.size and every at, made in fillings {
+    made.is_made_from(variety, fallbacks[..at], fallbacks[at], settings)
   }
 }
 
@@ -32,15 +28,21 @@ spec fn is_language_of(language: [u8], code: [u8]) -> Bool {
   code.find_where(byte => byte is '_' | '-' | '@' | '.') is some(end) and language == code[..end]
 }
 
-// Each gap is filled or listed, and nothing else is. It's worded by the language's formula, for the
+// Each gap is filled or listed, and nothing else is. It's worded by the fallback's formula, for the
 // variety's conditions.
-spec fn Filling.is_made_from(self, variety: Job, language: Job, settings: Settings) -> Bool {
+spec fn Filling.is_made_from(
+  self,
+  variety: Job,
+  earlier: [read Job],
+  fallback: Job,
+  settings: Settings,
+) -> Bool {
   opaque
-  gaps = gaps_among(language.entries, language.conversion.approved, variety.entries)
-  @file_name == language.file_name
+  gaps = gaps_among(variety, earlier, fallback)
+  @file_name == fallback.file_name
     and @conversion.is_made_from(gaps, @survey, settings.options, settings.template)
     and if @survey is some(survey) {
-      language.survey is some(own)
+      fallback.survey is some(own)
         and survey.formula == own.formula
         and survey.rules == settings.rules.for_language(variety.language)
         and survey.limits == settings.limits
@@ -59,20 +61,41 @@ pub spec fn Filling.is_harmless_to(self, variety: Job, settings: Settings) -> Bo
       or @conversion.follows(app))
 }
 
-spec fn gaps_among(entries: [Entry], approved: [Message], own: [Entry]) -> [Entry] {
-  entries.filter(entry => {
-    approved.any(message => message.key == po.key_of(entry))
-      and not po.approves(own, po.key_of(entry))
+spec fn gaps_among(variety: Job, earlier: [read Job], fallback: Job) -> [Entry] {
+  fallback.entries.filter(entry => {
+    fallback.conversion.approved.any(message => message.key == po.key_of(entry))
+      and not po.approves(variety.entries, po.key_of(entry))
+      and not earlier.any(tried => po.approves(tried.entries, po.key_of(entry)))
   })
 }
 
-// It's none unless the job is for a variety whose language is among the jobs.
-pub fn filling_for(variety: Job, jobs: [Job], settings: Settings) -> Filling? {
-  claim if succeeds { is_filling_for(result, variety, jobs, settings) }
-  claim if succeeds and result is some(filling) { filling.is_harmless_to(variety, settings) }
+// It's empty unless the job is for a variety that has a fallback among the jobs.
+pub fn fillings_for(variety: Job, jobs: [Job], settings: Settings) -> List<Filling> {
+  claim if succeeds { are_fillings_for(result, variety, jobs, settings) }
+  claim if succeeds {
+    every filling in result { filling.is_harmless_to(variety, settings) }
+  }
 
-  code = try language_of(variety.language)
-  fill(variety, try jobs.first_where(other => other.language == code), settings)
+  fallbacks = fallbacks_among(jobs, variety.language)
+  var fillings = List<Filling>()
+  for at, fallback in fallbacks {
+    fillings.push(fill(variety, fallbacks[..at], fallback, settings))
+  }
+
+  fillings
+}
+
+fn fallbacks_among(jobs: [Job], code: Str) -> List<read Job> {
+  fallbacks_of(code).filter_map(wanted => jobs.first_where(other => other.language == wanted))
+}
+
+// Returns the codes that gettext tried after this one, in order.
+fn fallbacks_of(code: Str) -> List<Text> {
+  language = language_of(code) else return []
+  match code.cut('@') {
+    (start, some(ending)) if start != language => ["{language}@{ending}", start, language]
+    else => [language]
+  }
 }
 
 // It's none for a code that isn't a variety's.
@@ -82,15 +105,15 @@ fn language_of(code: Str) -> Str? {
   code[..try code.find_in(separators)]
 }
 
-// The messages are converted again and not copied. gettext picked their forms by the language's
+// The messages are converted again and not copied. gettext picked their forms by the fallback's
 // formula, but the new system will use the variety's conditions, and pt_PT's aren't pt's.
-fn fill(variety: Job, language: Job, settings: Settings) -> Filling {
-  claim if succeeds { result.is_made_from(variety, language, settings) }
+fn fill(variety: Job, earlier: [read Job], fallback: Job, settings: Settings) -> Filling {
+  claim if succeeds { result.is_made_from(variety, earlier, fallback, settings) }
   claim if succeeds { result.is_harmless_to(variety, settings) }
 
-  gaps = gaps_in(variety, language)
+  gaps = gaps_in(variety, earlier, fallback)
   survey: Survey? = if conversion.needs_survey(gaps) {
-    own = language.survey else panic("a catalog with plural messages has a survey")
+    own = fallback.survey else panic("a catalog with plural messages has a survey")
     job.survey_for(own.formula, variety.language, settings)
   } else {
     none
@@ -100,36 +123,46 @@ fn fill(variety: Job, language: Job, settings: Settings) -> Filling {
 
   // The gaps that were converted are the ones that the claim speaks of.
   prove converted.is_made_from(
-    gaps_among(language.entries, language.conversion.approved, variety.entries),
+    gaps_among(variety, earlier, fallback),
     survey,
     settings.options,
     settings.template,
   )
 
-  Filling { file_name: language.file_name, survey, conversion: converted }
+  Filling { file_name: fallback.file_name, survey, conversion: converted }
 }
 
-// Returns the entries of the language's approved messages that the variety has no approved
-// translation for. One that was left out still counts, since gettext showed it.
-fn gaps_in(variety: Job, language: Job) -> List<Entry> {
-  claim result == gaps_among(language.entries, language.conversion.approved, variety.entries)
+// Returns the entries of the fallback's approved messages that neither the variety nor an earlier
+// fallback has an approved translation for. One that was left out still counts, since gettext
+// showed it.
+fn gaps_in(variety: Job, earlier: [read Job], fallback: Job) -> List<Entry> {
+  claim result == gaps_among(variety, earlier, fallback)
 
   var offered = Set<Text>(), translated = Set<Text>()
-  for at, message in language.conversion.approved {
+  for at, message in fallback.conversion.approved {
     invariant every key: Text {
-      offered.has(key) == language.conversion.approved[..at].any(done => done.key == key)
+      offered.has(key) == fallback.conversion.approved[..at].any(done => done.key == key)
     }
 
     offered.add(message.key)
   }
 
-  for at, entry in variety.entries {
-    invariant every key: Text {
-      translated.has(key) == po.approves(variety.entries[..at], key)
-    }
+  add_approved_keys(edit translated, variety.entries)
+  for tried in earlier { add_approved_keys(edit translated, tried.entries) }
 
-    if entry.is_translated() and not entry.is_draft() { translated.add(entry.key()) }
+  fallback.entries.filter(entry => offered.has(entry.key()) and not translated.has(entry.key()))
+}
+
+fn add_approved_keys(edit keys: Set<Text>, entries: [Entry]) {
+  claim every key: Text {
+    keys.has(key) == ((old keys).has(key) or po.approves(entries, key))
   }
 
-  language.entries.filter(entry => offered.has(entry.key()) and not translated.has(entry.key()))
+  for at, entry in entries {
+    invariant every key: Text {
+      keys.has(key) == ((old keys).has(key) or po.approves(entries[..at], key))
+    }
+
+    if entry.is_translated() and not entry.is_draft() { keys.add(entry.key()) }
+  }
 }

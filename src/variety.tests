@@ -37,7 +37,7 @@ test "a variety's language is its code up to the first separator" {
 const open = `msgid "Open" msgstr "Öffnen"`
 
 fn gap_count(variety: Str, language: Str) -> Int {
-  gaps_in(job_for("de_AT", variety), job_for("de", language)).size
+  gaps_in(job_for("de_AT", variety), [], job_for("de", language)).size
 }
 
 test "an entry that's absent, untranslated or a draft is a gap" {
@@ -73,21 +73,34 @@ test "only the language's approved messages can fill a gap" {
   expect gap_count("", unapproved) == 0
 }
 
-test "a variety is only filled from a catalog with exactly its language's code" {
-  jobs = ["DE", "deu", "de_CH", "de_AT", "d"].map(code => job_for(code, open))
+test "only a code with an @ ending falls back on more than its language" {
+  expect fallbacks_of("sr_RS@latin") == ["sr@latin", "sr_RS", "sr"]
+  expect fallbacks_of("sr-RS.UTF-8@a_b@c") == ["sr@a_b@c", "sr-RS.UTF-8", "sr"]
+  expect fallbacks_of(each("sr@latin", "sr@a_b@c", "sr@", "sr_RS", "sr_Latn_RS.UTF-8")) == ["sr"]
+  expect fallbacks_of("sr").is_empty()
+}
+
+fn filled_from(variety: Job, jobs: [Job]) -> List<Text> {
+  fillings_for(variety, jobs, settings()).map(filling => filling.file_name)
+}
+
+test "a variety is only filled from a catalog with exactly a fallback's code" {
+  jobs =
+    ["DE", "deu", "de_CH", "de-AT", "de@EURO", "de_CH@euro", "d"].map(code => job_for(code, open))
   variety = job_for("de_AT@euro", "")
-  expect filling_for(variety, jobs, settings()) is none
+  expect filled_from(variety, jobs + [variety]).is_empty()
 
   language = job_for("de", open)
-  expect filling_for(variety, jobs + [language], settings())?.file_name == "de.po"
-  expect filling_for(language, jobs + [language], settings()) is none
+  expect filled_from(variety, jobs + [language]) == ["de.po"]
+  expect filled_from(variety, [language, job_for("de_AT", open)]) == ["de_AT.po", "de.po"]
+  expect filled_from(language, jobs + [language]).is_empty()
 }
 
 const files = `msgid "file" msgid_plural "files" msgstr[0] "ficheiro" msgstr[1] "ficheiros"`
 
 // The variety's own formula is never the one that counts.
 fn filled(code: Str, language: Job) -> Conversion {
-  fill(job_for(code, "", "n == 7"), language, settings()).conversion
+  fill(job_for(code, "", "n == 7"), [], language, settings()).conversion
 }
 
 test "a plural message is as in its language, if the variety has no conditions of its own" {

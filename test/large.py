@@ -50,6 +50,16 @@ convert("variety.po", "large.po", "--fill-varieties")
 own = {f"%d thing {index}": "своё" for index in range(0, MESSAGES, 2)}
 assert json.loads(Path("new/ru_UA.json").read_bytes()) == {**converted, **own}
 
+# So is one with three fallbacks, of which the nearest has every third message.
+Path("ending.po").write_text('msgid ""\nmsgstr "Language: ru_UA@old\\n"\n')
+with open("nearest.po", "w", encoding="utf-8") as catalog:
+    catalog.write('msgid ""\nmsgstr "Language: ru@old\\n"\n')
+    catalog.writelines(f'msgid "%d thing {index}"\nmsgstr "старое"\n' for index in range(0, MESSAGES, 3))
+
+convert("ending.po", "variety.po", "large.po", "nearest.po", "--fill-varieties")
+nearest = {f"%d thing {index}": "старое" for index in range(0, MESSAGES, 3)}
+assert json.loads(Path("new/ru_UA@old.json").read_bytes()) == {**converted, **own, **nearest}
+
 # With a high enough limit, every count that differs is spelled out.
 convert(EXAMPLES / "fr.po", "--max-exceptions", "89999")
 assert json.loads(Path("new/fr.json").read_bytes())["%d file"].count("=") == 89_999 + 1
