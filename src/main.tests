@@ -453,6 +453,73 @@ test "with no format flag, a word after % isn't taken for a placeholder" with sc
   })
 }
 
+const as_character = "shows a number as a character, which has no equivalent"
+
+test "a translation that shows a number as a character is listed" with scenarios {
+  with_tool(() => {
+    write_catalog(
+      "de",
+      """
+        #, python-format
+        msgid "Key %(k)c (code %(k)d)" msgstr "Taste %(k)c (Code %(k)d)"
+        #, c-format
+        msgid "Press %1$c (%1$d)" msgstr "Drücke %1$c"
+        #, c-format
+        msgid "Byte %1$c is %1$d" msgstr "Das Byte ist %1$d"
+        #, c-format
+        msgid "Option %c takes %d" msgstr "Option %c nimmt %d"
+        """,
+    )
+
+    expect run_command("de.po {usual}") == CommandResult {
+      exit_code: 1,
+      stdout: """
+        de.po:8: left out "Key %(k)c (code %(k)d)": k in "Taste %(k)c (Code %(k)d)" {as_character}
+        de.po:10: left out "Press %1$c (%1$d)": arg1 in "Drücke %1$c" {as_character}
+        de.po: 2 approved, 0 drafts, 0 untranslated, 2 left out
+
+        """,
+    }
+
+    expect saved("out/de.json").values()
+      == ["Das Byte ist {arg1}", `Option {arg1} nimmt {arg2, number, ::group-off}`]
+  })
+}
+
+test "source text with a word after %, or a number as a character, is listed" with scenarios {
+  with_tool(() => {
+    write_template("""
+      msgid "One item" msgid_plural "%count items" msgstr[0] "" msgstr[1] ""
+      #, c-format
+      msgid "Key %1$c (code %1$d)" msgstr ""
+      msgid "Open" msgstr ""
+      """)
+    write_catalog(
+      "de",
+      """
+        msgid "One item" msgid_plural "%count items" msgstr[0] "Ein Artikel" msgstr[1] "%count Artikel"
+        #, c-format
+        msgid "Key %1$c (code %1$d)" msgstr "Code %1$d"
+        msgid "Open" msgstr "Öffnen"
+        """,
+    )
+
+    expect run_command("de.po {templated}") == CommandResult {
+      exit_code: 1,
+      stdout: """
+        app.pot:8: left out "One item": {unclear}
+        app.pot:10: left out "Key %1$c (code %1$d)": arg1 in "Key %1$c (code %1$d)" {as_character}
+        app.pot: 1 source message, 2 left out
+        de.po: for counts 0 to 100, one is form 0, other is form 1
+        de.po:7: left out "One item": its source text was left out
+        de.po:9: left out "Key %1$c (code %1$d)": its source text was left out
+        de.po: 1 approved, 0 drafts, 0 untranslated, 2 left out
+
+        """,
+    }
+  })
+}
+
 test "a catalog whose path doesn't name its header's language says where it goes" with scenarios {
   with_tool(() => {
     catalogs = [
