@@ -317,6 +317,37 @@ def compare_number_styles():
         assert after == [style.format(x=value) for value in values], (style, after)
 
 
+def compare_shared_value(syntax, name, takes):
+    """Shows one value in up to three ways in a source text, and in each way in its translation.
+
+    `takes` has the values that each placeholder can show. A message has to show the same afterward, or be listed.
+    """
+    sources = [shared for size in [1, 2, 3] for shared in itertools.combinations(takes, size)]
+    pairs = list(itertools.product(sources, takes))
+    Path("old.po").write_text("".join(
+        f'#, {syntax.flag}\nmsgctxt "{index}" msgid "{" ".join(source)}" msgstr "{form}"\n'
+        for index, (source, form) in enumerate(pairs)
+    ))
+    command = [os.environ["PROGRAM"], "old.po", "--rules", "rules.json", "--out", "new", "--language", "en"]
+    report = subprocess.run(command, stdout=subprocess.PIPE, text=True).stdout
+    converted = json.loads(Path("new/en.json").read_bytes())
+
+    requests, expected = [], []
+    for index, (source, form) in enumerate(pairs):
+        message = converted.get(f"{index}\x04{' '.join(source)}")
+        assert (message is None) == (f'(context "{index}")' in report), (source, form)
+        assert message is not None or source != (form,), form
+        for value in takes[form] if message is not None else []:
+            if all(value in takes[placeholder] for placeholder in source):
+                before = syntax.fill(form, [value], {name: value})
+                # README.md has the app pass text for a plain placeholder, as the old formatting showed it.
+                requests.append((message, {name: value if ", number" in message else before}))
+                expected.append((before, source, form))
+
+    for request, (before, *texts), after in zip(requests, expected, format_with_icu("en", requests), strict=True):
+        assert after == before, (texts, request, before, after)
+
+
 build_formatter()
 Path("rules.json").write_text(json.dumps(RULES))
 
@@ -324,6 +355,12 @@ Path("rules.json").write_text(json.dumps(RULES))
 assert format_with_icu("de", [("{year}", {"year": YEAR}), ("{year}", {"year": str(YEAR)})]) == ["2.027", "2027"]
 
 compare_number_styles()
+
+CODES, WHOLE, FRACTIONS = [65], [65, -7, 1_234_567], [1234.56, 0.00012345, -0.123456789]
+compare_shared_value(C, "arg1", {"%1$c": CODES, "%1$d": WHOLE, "%1$i": WHOLE, "%1$s": [WHO], "%1$.1f": FRACTIONS})
+compare_shared_value(Percent, "x", {
+    "%(x)c": [*CODES, "A"], "%(x)s": [*WHOLE, *FRACTIONS, "A"], "%(x)d": WHOLE, "%(x).1f": WHOLE + FRACTIONS,
+})
 
 random.seed(1)
 totals = [
