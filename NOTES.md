@@ -1,7 +1,9 @@
 # Notes
 
 ## Open questions about the spec
-None.
+- **Should a message be listed if it shows one value by both `%c` and `%s`?** It isn't, since nothing
+  says that the value is a number, and for text the two are alike. But given 65, Python showed
+  "%(k)c (%(k)s)" as "A (65)", and the new message has only one text for both.
 
 ## Rules that must always hold
 1. At every whole count in the checked range, a converted message shows the wording it showed before.
@@ -10,7 +12,8 @@ None.
 4. No category gets more exceptions than I allowed. One that would need more is reported, with a
    count that really shows the problem. The limit doesn't apply to a source message's `=1`.
 5. Text stays text and placeholders stay placeholders: an apostrophe, a brace or a `#` in a
-   translation is shown as it was, and each placeholder shows the same value.
+   translation is shown as it was, and each placeholder shows the same value, or else the message is
+   listed. That holds within README.md's limits.
 6. My input files, the template among them, are never overwritten, and a mistake in one of them
    changes no output.
 7. One call works in every language. With a template, every message that's written, drafts included,
@@ -65,7 +68,9 @@ None.
 - A form that no checked count uses is dropped. If one that's used is missing or empty, or form 0 is
   empty, the message is listed.
 - A translation is listed if it uses a placeholder that its source text lacks, or has as another
-  type, or if either text has one with no equivalent. Showing a decimal as text has none.
+  type, or if either text has one with no equivalent. Showing a decimal as text has none, and nor
+  has showing by `%c` a value that the source text also shows as an integer, or that `--guess-count`
+  takes for the count. Where the source text has only `%d`, a `%c` is listed as another type.
 - A message is listed if two of its values would get one name, as `{0}` and `{arg1}` would.
 - With no format flag, a message is printf if its source texts read as that, with no ASCII letter
   straight after a placeholder, and plain if nothing in it looks like a placeholder. Otherwise it's

@@ -107,11 +107,12 @@ It reads c, objc, php, javascript, python and python-brace formats.
 
 | Old | New |
 |-|-|
-| `%s`, `%2$s`, `%(who)s` | `{arg1}`, `{arg2}`, `{who}` |
+| `%s`, `%2$c`, `%(who)s` | `{arg1}`, `{arg2}`, `{who}` |
 | `{}`, `{1}`, `{who}` | `{arg1}`, `{arg2}`, `{who}` |
 | `%d`, or a `%s` of the same value | `{arg1, number, ::group-off}` |
 | `%.2f` | `{arg1, number, ::.00 group-off}` |
 | `%'d`, `{:,}` | `{arg1, number, ::precision-unlimited}` |
+| `%c`, if the source text also shows that value as an integer | none, so the message is listed |
 | `%5d`, `%x`, `%.3s`, `{a.b}`, PHP's `%'`, JavaScript's `%'` or `%f`, and the like | none, so the message is listed |
 
 With no format flag and no `--unflagged`, printf is only a guess. So a message is listed if an ASCII
@@ -125,7 +126,9 @@ placeholder that became `#` gives the count its name.
 
 **The app has to pass text for each plain placeholder,** such as `{year}`, as the old
 formatting would have shown it. Given the number 2027, ICU would show "2,027". It also has to pass a
-whole number for each `%d`, since Python showed 2.7 there as "2", and ICU shows "2.7".
+whole number for each `%d`, since Python showed 2.7 there as "2", and ICU shows "2.7". For
+`%c`, it passes the character and not its code. If a `%s` showed that code too, both now show the one
+text that's passed.
 
 ## What's proved, and what's tested
 The proofs start from the entries, formula, conditions and placeholders as they were read, and from

@@ -28,7 +28,8 @@ spec fn pieces_of_parts(parts: [Part], place: Place) -> [Piece] {
 }
 
 pub spec fn piece_of(placeholder: Placeholder, place: Place) -> Piece {
-  if place == :in_plural(placeholder.argument) and placeholder.style is :text | :integer(_) {
+  if place == :in_plural(placeholder.argument)
+      and placeholder.style is :text | :character | :integer(_) {
     return :count
   }
 
@@ -44,7 +45,7 @@ pub spec fn name_of(argument: Argument) -> [u8] {
 
 spec fn spelling_of(style: Style) -> [u8] {
   match style {
-    :text => []
+    :text | :character => []
     :integer(true) => ", number, ::precision-unlimited"
     :integer(false) => ", number, ::group-off"
     :decimal(0, true) => ", number, ::precision-integer"
@@ -99,7 +100,7 @@ fn write_style(style: Style) -> Text {
   claim every byte in result.bytes { is_argument_byte(byte) }
 
   match style {
-    :text => ""
+    :text | :character => ""
     // Python's {x:,} takes a fraction too, which ICU's `integer` would round.
     :integer(true) => ", number, ::precision-unlimited"
     :integer(false) => ", number, ::group-off"

@@ -189,7 +189,13 @@ fn write_form(form: Str, source: Source, place: Place) -> Text {
       }
     }
 
-    if used.style is :text
+    if used.style is :character and source.integers.has(used.argument) {
+      fail Unfaithful {
+        reason: "{used.argument.new_name()} in {json.quote(form)} shows a number as a character, which has no equivalent",
+      }
+    }
+
+    if used.style is :text | :character
         and not source.integers.has(used.argument)
         and is_decimal(used.argument, source.offered) {
       fail Unfaithful {

@@ -127,6 +127,25 @@ test "a decimal that's shown as text is refused, since ICU would round it" {
   }
 }
 
+test "a character is text, unless its value is known to be a number" {
+  expect plain(each("%c", "%s"), each("%c", "%lc", "%s")) == `{arg1}`
+  expect plain("%(k)c %(k)d", "%(k)s") == `{k, number, ::group-off}`
+
+  refusal = `count in "%(count)c" shows a number as a character, which has no equivalent`
+  expect plural("%(count)c|%(count)d", "a|%(count)c") fails Unfaithful { reason: refusal }
+  expect guessed("a|%(count)c", "a|%(count)c") fails Unfaithful { reason: refusal }
+}
+
+test "a character can't stand in for an integer, or show a decimal" {
+  expect plain("%d", "%c") fails Unfaithful {
+    reason: `arg1 in "%c" matches no placeholder of the source text`,
+  }
+
+  expect plain("%(x)c %(x).1f", "%(x)c") fails Unfaithful {
+    reason: `x in "%(x)c" shows a decimal as text, which has no equivalent`,
+  }
+}
+
 test "an exception keeps the old wording where the rules differ" {
   expect plural("a|b", "fichier|fichiers", language: "fr")
     == `{count, plural, =0 {fichiers} one {fichier} other {fichiers}}`

@@ -171,5 +171,6 @@ proof fn placeholder_is_passed(
   claim is_passed(icu.piece_of(as_written(used, source), place), arguments)
 
   prove place.has_as_count(used) or lists(arguments, used.argument, source)
-  prove (passed_as(used.argument, source) is :text) == (as_written(used, source).style is :text)
+  prove (passed_as(used.argument, source) is :text)
+    == (as_written(used, source).style is :text | :character)
 }

@@ -92,12 +92,14 @@ spec fn is_usable(form: Text, source: Source) -> Bool {
     and every part in wording.parts { is_offered(part.placeholder, source) }
 }
 
-// The placeholder is one of the source text's, and doesn't show a decimal as text.
+// The placeholder is one of the source text's, and shows no integer as a character and no decimal
+// as text.
 spec fn is_offered(used: Placeholder, source: Source) -> Bool {
   (any offered in source.offered {
     offered.argument == used.argument and kind_of(offered.style) == kind_of(used.style)
   })
-    and (used.style is not :text
+    and (used.style is not :character or not source.integers.has(used.argument))
+    and (used.style is not :text | :character
       or source.integers.has(used.argument)
       or every offered in source.offered {
         offered.argument != used.argument or offered.style is not :decimal(_, _)
@@ -106,7 +108,7 @@ spec fn is_offered(used: Placeholder, source: Source) -> Bool {
 
 spec fn kind_of(style: Style) -> Style {
   match style {
-    :text => :text
+    :text | :character => :text
     :integer(_) => :integer(false)
     :decimal(_, _) => :decimal(0, false)
   }

@@ -54,7 +54,8 @@ fn eat_style(edit input: scan.Scanner) -> Style? {
   precision = all_modifiers.trim_prefix("'")
   input.skip_while(lengths)
   match try eat_conversion(edit input) {
-    's' | 'c' | '@' if all_modifiers.is_empty() => :text
+    's' | '@' if all_modifiers.is_empty() => :text
+    'c' if all_modifiers.is_empty() => :character
     'd' | 'i' | 'u' if precision.is_empty() => :integer(is_grouped)
     'f' | 'F' if precision.is_empty() => :decimal(6, is_grouped)
     'f' | 'F' => :decimal(try wording.parse_precision(precision), is_grouped)

@@ -5,7 +5,11 @@ pub type Argument = position(Position) | named(Name)
 pub type Position = Int where it >= 1
 pub type Name = Text where it.size > 0 and it.bytes.all(byte => name_bytes.has(byte))
 
-pub type Style = text | integer(is_grouped: Bool) | decimal(places: Places, is_grouped: Bool)
+pub type Style =
+  | text
+  | character  // Given a number, it shows the character with that code.
+  | integer(is_grouped: Bool)
+  | decimal(places: Places, is_grouped: Bool)
 
 // ICU's limit.
 pub type Places = Int where 0 <= it <= 999
@@ -55,7 +59,7 @@ pub fn Wording.with_integers(take self, integers: [Argument]) -> Wording {
 // Whether both show the same value as the same type, though perhaps with another precision.
 pub fn Placeholder.agrees_with(self, other: Placeholder) -> Bool {
   @argument == other.argument
-    and (@style, other.style) is (:text, :text)
+    and (@style, other.style) is (:text | :character, :text | :character)
       | (:integer(_), :integer(_))
       | (:decimal(_, _), :decimal(_, _))
 }
