@@ -520,6 +520,24 @@ test "source text with a word after %, or a number as a character, is listed" wi
   })
 }
 
+test "a plain placeholder keeps its decimals beside a grouped one" with scenarios {
+  with_tool(() => {
+    rate = "#, python-brace-format\n" + `msgid "Rate {x} ({x:,})"`
+    write_template(rate + ` msgstr ""`)
+    write_catalog("de", rate + ` msgstr "Kurs {x} ({x:,})"`)
+
+    expect run_command("de.po {templated}") == CommandResult {
+      stdout: "app.pot: 1 source message, 0 left out\n"
+        + "de.po: 1 approved, 0 drafts, 0 untranslated, 0 left out\n",
+    }
+
+    numbers = `{x, number, ::precision-unlimited group-off} ({x, number, ::precision-unlimited})`
+    expect saved("out/de.json").values() == ["Kurs {numbers}"]
+    expect saved("out/source/messages.json").values() == ["Rate {numbers}"]
+    expect read_file("out/source/guide.json") is some(guide) and guide.contains(`"x": "number"`)
+  })
+}
+
 test "a catalog whose path doesn't name its header's language says where it goes" with scenarios {
   with_tool(() => {
     catalogs = [
