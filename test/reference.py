@@ -361,6 +361,10 @@ compare_shared_value(C, "arg1", {"%1$c": CODES, "%1$d": WHOLE, "%1$i": WHOLE, "%
 compare_shared_value(Percent, "x", {
     "%(x)c": [*CODES, "A"], "%(x)s": [*WHOLE, *FRACTIONS, "A"], "%(x)d": WHOLE, "%(x).1f": WHOLE + FRACTIONS,
 })
+compare_shared_value(Brace, "x", {
+    "{x}": [*WHOLE, *FRACTIONS, WHO], "{x:s}": [WHO], "{x:d}": WHOLE, "{x:,d}": WHOLE,
+    **dict.fromkeys(["{x:,}", "{x:.1f}", "{x:,.1f}"], WHOLE + FRACTIONS),
+})
 
 random.seed(1)
 totals = [
