@@ -37,7 +37,8 @@
   ICU chooses the digits ("١٢" in Egypt) and the decimal sign, and rounds its own way: `%.2f` showed
   2.675 as "2.67", and ICU shows "2.68".
 - The app has to pass text for each plain placeholder. Where the value must be a number, because the
-  source text also shows it as an integer, it's written as an ungrouped one.
+  source text also shows it as an integer or by `{x:,}`, it's written as an ungrouped one. It keeps
+  all of its decimals, unless the source text shows it as an integer, as `{x:d}` and `{x:,d}` do.
 - No placeholder is taken to be the count, and the app passes the count separately. `--guess-count`
   gives shorter messages, but can break rule 5. It takes one named `count`, or else the plural source
   text's only integer, provided that the singular lacks it, or follows it with other words, or is the

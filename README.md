@@ -110,6 +110,7 @@ It reads c, objc, php, javascript, python and python-brace formats.
 | `%s`, `%2$c`, `%(who)s` | `{arg1}`, `{arg2}`, `{who}` |
 | `{}`, `{1}`, `{who}` | `{arg1}`, `{arg2}`, `{who}` |
 | `%d`, or a `%s` of the same value | `{arg1, number, ::group-off}` |
+| `{x}`, if the source text has `{x:,}` and no `{x:d}` | `{x, number, ::precision-unlimited group-off}` |
 | `%.2f` | `{arg1, number, ::.00 group-off}` |
 | `%'d`, `{:,}` | `{arg1, number, ::precision-unlimited}` |
 | `%c`, if the source text also shows that value as an integer | none, so the message is listed |
@@ -128,7 +129,8 @@ placeholder that became `#` gives the count its name.
 formatting would have shown it. Given the number 2027, ICU would show "2,027". It also has to pass a
 whole number for each `%d`, since Python showed 2.7 there as "2", and ICU shows "2.7". For
 `%c`, it passes the character and not its code. If a `%s` showed that code too, both now show the one
-text that's passed.
+text that's passed. A number's value is kept, but not how Python spelled a float: 2.0 shows as "2",
+and 1e-05 as "0.00001".
 
 ## What's proved, and what's tested
 The proofs start from the entries, formula, conditions and placeholders as they were read, and from

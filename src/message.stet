@@ -31,7 +31,7 @@ pub fn convert_plain(entry: Entry, options: Options) -> Text {
     if is_call_for(call, entry, options) { answers_to(written, call) }
   } by {
     // The call was made from the same source, which doesn't depend on the forms.
-    prove knows_integers(source) and is_call_from(call, source, entry.source_plural is not none)
+    prove knows_numbers(source) and is_call_from(call, source, entry.source_plural is not none)
   }
 
   written
@@ -60,7 +60,7 @@ pub fn convert_plural(entry: Entry, survey: Survey, options: Options) -> Text {
     if is_call_for(call, entry, options) { answers_to(written, call) }
   } by {
     // The call was made from the same source, which doesn't depend on the forms.
-    prove knows_integers(source) and is_call_from(call, source, entry.source_plural is not none)
+    prove knows_numbers(source) and is_call_from(call, source, entry.source_plural is not none)
   }
 
   written
@@ -189,14 +189,14 @@ fn write_form(form: Str, source: Source, place: Place) -> Text {
       }
     }
 
-    if used.style is :character and source.integers.has(used.argument) {
+    if used.style is :character and source.numbers.has(used.argument) {
       fail Unfaithful {
         reason: "{used.argument.new_name()} in {json.quote(form)} shows a number as a character, which has no equivalent",
       }
     }
 
     if used.style is :text | :character
-        and not source.integers.has(used.argument)
+        and not source.numbers.has(used.argument)
         and is_decimal(used.argument, source.offered) {
       fail Unfaithful {
         reason: "{used.argument.new_name()} in {json.quote(form)} shows a decimal as text, which has no equivalent",
@@ -205,7 +205,7 @@ fn write_form(form: Str, source: Source, place: Place) -> Text {
   }
 
   spec parsed = wording
-  typed = wording.with_integers(source.integers)
+  typed = wording.with_numbers(source.numbers, source.integers)
   written = icu.write(typed, place)
   proof form_keeps_to(written, parsed, typed, source, place)
   written

@@ -113,6 +113,29 @@ test "a value that the app has to pass as a number stays ungrouped where it was 
   expect plain("%(year)s %(year)d", "%(year)s") == `{year, number, ::group-off}`
 }
 
+fn braced(source: Str, translation: Str) -> Text {
+  plain(source, translation, ["python-brace-format"])
+}
+
+test "a plain placeholder keeps all its decimals, unless the source text shows that it's whole" {
+  expect braced(each(`{x} {x:,}`, `{x:,} {x:.2f} {x}`, `{x} {x:,} {y:d}`), `{x}`)
+    == `{x, number, ::precision-unlimited group-off}`
+  expect braced(each(`{x} {x:d}`, `{x} {x:,d}`, `{x} {x:,} {x:d}`), `{x}`)
+    == `{x, number, ::group-off}`
+  expect plain("%(x)s %(x)'d", "%(x)s") == `{x, number, ::group-off}`
+}
+
+test "a number that's only grouped can stand in for an integer, and be guessed to be the count" {
+  expect braced(each(`{x:d}`, `{x:,}`), each(`{x:,d}`, `{x:,}`))
+    == `{x, number, ::precision-unlimited}`
+
+  options = Options { unflagged: :brace, guess_count: true }
+  expect plural(each(`a file|{n:,} files`, `{n:,d} more|{n:,} more`), `{n:,}|b`, options: options)
+    == `{n, plural, one {#} other {b}}`
+  expect plural(`Error in line {n:,}|Errors in line {n:,d}`, `{n:,}|b`, options: options)
+    == `{count, plural, one {{n, number, ::precision-unlimited}} other {b}}`
+}
+
 test "`count` is a name like any other, and the real count gives way to it" {
   expect plural(each("%(count)s file|files", "%(count)s a|%(count)s b"), "%(count)s|b")
     == `{count_, plural, one {{count}} other {b}}`

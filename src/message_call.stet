@@ -37,11 +37,7 @@ fn arguments_of(source: Source, place: Place) -> Map<Text, Kind> {
 }
 
 fn passed_as(argument: Argument, source: Source) -> Kind {
-  if source.integers.has(argument) or is_decimal(argument, source.offered) {
-    :number
-  } else {
-    :text
-  }
+  if source.numbers.has(argument) or is_decimal(argument, source.offered) { :number } else { :text }
 }
 
 // ICU takes the count by the call's name, and no branch uses anything but the call's arguments.
@@ -110,15 +106,15 @@ spec fn lists(arguments: Map<Text, Kind>, argument: Argument, source: Source) ->
 // Whichever call is made from the source text, the message uses nothing else.
 spec fn keeps_to(message: [u8], source: Source, place: Place) -> Bool {
   every arguments: Map<Text, Kind> {
-    if knows_integers(source) and lists_arguments(arguments, source, place) {
+    if knows_numbers(source) and lists_arguments(arguments, source, place) {
       uses_only(message, place is :in_plural(_), arguments)
     }
   }
 }
 
-spec fn knows_integers(source: Source) -> Bool {
+spec fn knows_numbers(source: Source) -> Bool {
   every offered in source.offered {
-    offered.style is not :integer(_) or source.integers.has(offered.argument)
+    offered.style is not :integer(_) | :number(_) or source.numbers.has(offered.argument)
   }
 }
 
@@ -140,7 +136,7 @@ proof fn form_keeps_to(
   claim keeps_to(message, source, place)
 
   prove every arguments: Map<Text, Kind> {
-    if knows_integers(source) and lists_arguments(arguments, source, place) {
+    if knows_numbers(source) and lists_arguments(arguments, source, place) {
       uses_only(message, place is :in_plural(_), arguments)
     }
   } by {
@@ -153,8 +149,9 @@ proof fn form_keeps_to(
 }
 
 spec fn as_written(used: Placeholder, source: Source) -> Placeholder {
-  if used.style is :text and source.integers.has(used.argument) {
-    Placeholder { ..used, style: :integer(false) }
+  if used.style is :text and source.numbers.has(used.argument) {
+    is_whole = source.integers.has(used.argument)
+    Placeholder { ..used, style: if is_whole { :integer(false) } else { :number(false) } }
   } else {
     used
   }
@@ -166,7 +163,7 @@ proof fn placeholder_is_passed(
   place: Place,
   arguments: Map<Text, Kind>,
 ) {
-  require knows_integers(source) and lists_arguments(arguments, source, place)
+  require knows_numbers(source) and lists_arguments(arguments, source, place)
   require is_offered(used, source)
   claim is_passed(icu.piece_of(as_written(used, source), place), arguments)
 

@@ -6,7 +6,8 @@ pub data Source {
   syntax: Syntax,
   // The source text's placeholders, whose values are all that the app passes.
   offered: List<Placeholder>,
-  // The app has to pass these as numbers.
+  // The app has to pass these as numbers, and the integers among them as whole ones.
+  numbers: List<Argument>,
   integers: List<Argument>,
   // The placeholder that shows a plural message's count, and the name that the count is passed by.
   count: Argument?,
@@ -43,6 +44,17 @@ pub fn source_of(entry: Entry, options: Options) -> Source {
     }
   }
 
+  // The numbers are the integers, and those that the source text shows with all of their decimals.
+  claim if succeeds {
+    every argument: Argument {
+      result.numbers.has(argument)
+        == (result.integers.has(argument)
+          or result.offered.any(
+            offered => offered.argument == argument and offered.style is :number(_)
+          ))
+    }
+  }
+
   // It's only refused if its syntax is unknown, a source text can't be read, or two names clash.
   claim if syntax.of(entry, options.unflagged) returns known
       and known.parse(entry.source) returns own
@@ -63,12 +75,18 @@ fn source_in(syntax: Syntax, source: Text, source_plural: Text?, options: Option
   offered = offered_placeholders(singular, plural)
   check_names(offered)
 
-  count = if options.guess_count { count_argument(singular, plural) } else { none }
-  count_name: Name = if count is some(:named(name)) { name } else { free_count_name(offered) }
-  var integers = integers_in(offered)
-  if source_plural is not none { integers.push(:named(count_name)) }
+  count = if options.guess_count {
+    count_argument(as_whole(singular), as_whole(plural))
+  } else {
+    none
+  }
 
-  Source { syntax, offered, integers, count, count_name }
+  count_name: Name = if count is some(:named(name)) { name } else { free_count_name(offered) }
+  var integers = shown_as(offered, style => style is :integer(_))
+  if source_plural is not none { integers.push(:named(count_name)) }
+  numbers = integers + shown_as(offered, style => style is :number(_))
+
+  Source { syntax, offered, numbers, integers, count, count_name }
 }
 
 const usual_count_name = "count"
@@ -137,8 +155,19 @@ fn count_argument(singular: Wording, plural: Wording) -> Argument? {
   if is_counting { number.placeholder.argument } else { none }
 }
 
-fn integers_in(offered: [Placeholder]) -> List<Argument> {
+// A count is whole, so for it {n:,} is the same as {n:,d}.
+fn as_whole(take wording: Wording) -> Wording {
+  for edit part in wording.parts {
+    if part.placeholder.style is :number(is_grouped) {
+      part.placeholder.style = :integer(is_grouped)
+    }
+  }
+
+  wording
+}
+
+fn shown_as(offered: [Placeholder], is_wanted: fn(Style) -> Bool) -> List<Argument> {
   offered
-    .filter(placeholder => placeholder.style is :integer(_))
+    .filter(placeholder => is_wanted(placeholder.style))
     .map(placeholder => placeholder.argument)
 }

@@ -56,11 +56,11 @@ pub spec fn has_convertible_source(entry: Entry, options: Options) -> Bool {
 
 spec fn shows_form(message: [u8], form: Text, source: Source, place: Place) -> Bool {
   source.syntax.parse(form) returns parsed
-    and parsed.with_integers(source.integers) returns _
+    and parsed.with_numbers(source.numbers, source.integers) returns _
     and shows(
       message,
       place is :in_plural(_),
-      icu.pieces_of(parsed.with_integers(source.integers), place),
+      icu.pieces_of(parsed.with_numbers(source.numbers, source.integers), place),
     )
 }
 
@@ -92,15 +92,15 @@ spec fn is_usable(form: Text, source: Source) -> Bool {
     and every part in wording.parts { is_offered(part.placeholder, source) }
 }
 
-// The placeholder is one of the source text's, and shows no integer as a character and no decimal
+// The placeholder is one of the source text's, and shows no number as a character and no decimal
 // as text.
 spec fn is_offered(used: Placeholder, source: Source) -> Bool {
   (any offered in source.offered {
     offered.argument == used.argument and kind_of(offered.style) == kind_of(used.style)
   })
-    and (used.style is not :character or not source.integers.has(used.argument))
+    and (used.style is not :character or not source.numbers.has(used.argument))
     and (used.style is not :text | :character
-      or source.integers.has(used.argument)
+      or source.numbers.has(used.argument)
       or every offered in source.offered {
         offered.argument != used.argument or offered.style is not :decimal(_, _)
       })
@@ -109,7 +109,7 @@ spec fn is_offered(used: Placeholder, source: Source) -> Bool {
 spec fn kind_of(style: Style) -> Style {
   match style {
     :text | :character => :text
-    :integer(_) => :integer(false)
+    :integer(_) | :number(_) => :number(false)
     :decimal(_, _) => :decimal(0, false)
   }
 }

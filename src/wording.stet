@@ -9,6 +9,7 @@ pub type Style =
   | text
   | character  // Given a number, it shows the character with that code.
   | integer(is_grouped: Bool)
+  | number(is_grouped: Bool)  // It may be a fraction, and shows all of its decimals.
   | decimal(places: Places, is_grouped: Bool)
 
 // ICU's limit.
@@ -35,21 +36,28 @@ pub fn Wording.add_placeholder(edit self, take argument: Argument, style: Style)
 pub fn Wording.placeholders(self) -> List<Placeholder> { @parts.map(part => part.placeholder) }
 
 // %s shows 2027 as it is, but ICU's plain placeholder shows "2,027" if it's given a number. So one
-// whose value is known to be an integer has to say so.
-pub fn Wording.with_integers(take self, integers: [Argument]) -> Wording {
+// whose value is known to be a number has to say so. `integers` are the numbers that must be whole.
+pub fn Wording.with_numbers(take self, numbers: [Argument], integers: [Argument]) -> Wording {
   claim result.start == old @start and result.parts.size == old @parts.size
   claim every at, part in old @parts {
+    style: Style = if integers.has(part.placeholder.argument) {
+      :integer(false)
+    } else {
+      :number(false)
+    }
+
     result.parts[at]
-      == if part.placeholder.style is :text and integers.has(part.placeholder.argument) {
-        Part { ..part, placeholder: Placeholder { ..part.placeholder, style: :integer(false) } }
+      == if part.placeholder.style is :text and numbers.has(part.placeholder.argument) {
+        Part { ..part, placeholder: Placeholder { ..part.placeholder, style } }
       } else {
         part
       }
   }
 
   for edit part in @parts {
-    if part.placeholder.style is :text and integers.has(part.placeholder.argument) {
-      part.placeholder.style = :integer(false)
+    if part.placeholder.style is :text and numbers.has(part.placeholder.argument) {
+      is_whole = integers.has(part.placeholder.argument)
+      part.placeholder.style = if is_whole { :integer(false) } else { :number(false) }
     }
   }
 
@@ -60,7 +68,7 @@ pub fn Wording.with_integers(take self, integers: [Argument]) -> Wording {
 pub fn Placeholder.agrees_with(self, other: Placeholder) -> Bool {
   @argument == other.argument
     and (@style, other.style) is (:text | :character, :text | :character)
-      | (:integer(_), :integer(_))
+      | (:integer(_) | :number(_), :integer(_) | :number(_))
       | (:decimal(_, _), :decimal(_, _))
 }
 
