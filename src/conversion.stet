@@ -30,6 +30,8 @@ pub spec fn Conversion.is_made_from(
   options: Options,
   template: Template?,
 ) -> Bool {
+  opaque
+
   // Every approved message stands for an entry that isn't a draft, and every draft for one that is.
   (every approved in @approved {
     any entry in entries {

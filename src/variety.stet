@@ -61,6 +61,14 @@ pub spec fn Filling.is_harmless_to(self, variety: Job, settings: Settings) -> Bo
       or @conversion.follows(app))
 }
 
+// Each filled message is one that the fallback translates, and that gettext found nowhere earlier.
+spec fn Filling.comes_first(self, earlier: [read Job], fallback: Job) -> Bool {
+  every filled in @conversion.approved {
+    po.approves(fallback.entries, filled.key)
+      and every tried in earlier { not po.approves(tried.entries, filled.key) }
+  }
+}
+
 spec fn gaps_among(variety: Job, earlier: [read Job], fallback: Job) -> [Entry] {
   fallback.entries.filter(entry => {
     fallback.conversion.approved.any(message => message.key == po.key_of(entry))
@@ -76,9 +84,23 @@ pub fn fillings_for(variety: Job, jobs: [Job], settings: Settings) -> List<Filli
     every filling in result { filling.is_harmless_to(variety, settings) }
   }
 
+  // No fallback's message is covered up by a later one's.
+  claim if succeeds {
+    every at, filling in result {
+      every before in result[..at] {
+        every filled in filling.conversion.approved {
+          every kept in before.conversion.approved { filled.key != kept.key }
+        }
+      }
+    }
+  }
+
   fallbacks = fallbacks_among(jobs, variety.language)
   var fillings = List<Filling>()
   for at, fallback in fallbacks {
+    invariant fillings.size == at
+      and every done, made in fillings { made.comes_first(fallbacks[..done], fallbacks[done]) }
+
     fillings.push(fill(variety, fallbacks[..at], fallback, settings))
   }
 
@@ -86,11 +108,36 @@ pub fn fillings_for(variety: Job, jobs: [Job], settings: Settings) -> List<Filli
 }
 
 fn fallbacks_among(jobs: [Job], code: Str) -> List<read Job> {
+  claim every found in result {
+    any other in jobs { identical(other, found) }
+  }
+
+  claim result.map(found => found.language)
+    == fallbacks_of(code).filter(wanted => jobs.any(other => other.language == wanted))
+
   fallbacks_of(code).filter_map(wanted => jobs.first_where(other => other.language == wanted))
 }
 
 // Returns the codes that gettext tried after this one, in order.
 fn fallbacks_of(code: Str) -> List<Text> {
+  // The last is the variety's language, and with no @ it's the only one.
+  claim every language: Text {
+    is_language_of(language, code) == (result.last() == language)
+  }
+
+  claim code.bytes.has('@') or result.size <= 1
+
+  // Any before it are the language with the code's ending, and then the code without that.
+  claim if result.last() is some(language) and code.bytes.find('@') is some(at) {
+    if at == language.size {
+      result.size == 1
+    } else {
+      result.size == 3
+        and result[0].bytes == language.bytes + code.bytes[at..]
+        and result[1].bytes == code.bytes[..at]
+    }
+  }
+
   language = language_of(code) else return []
   match code.cut('@') {
     (start, some(ending)) if start != language => ["{language}@{ending}", start, language]
@@ -110,6 +157,7 @@ fn language_of(code: Str) -> Str? {
 fn fill(variety: Job, earlier: [read Job], fallback: Job, settings: Settings) -> Filling {
   claim if succeeds { result.is_made_from(variety, earlier, fallback, settings) }
   claim if succeeds { result.is_harmless_to(variety, settings) }
+  claim if succeeds { result.comes_first(earlier, fallback) }
 
   gaps = gaps_in(variety, earlier, fallback)
   survey: Survey? = if conversion.needs_survey(gaps) {
@@ -148,7 +196,15 @@ fn gaps_in(variety: Job, earlier: [read Job], fallback: Job) -> List<Entry> {
   }
 
   add_approved_keys(edit translated, variety.entries)
-  for tried in earlier { add_approved_keys(edit translated, tried.entries) }
+  for at, tried in earlier {
+    invariant every key: Text {
+      translated.has(key)
+        == (po.approves(variety.entries, key)
+          or earlier[..at].any(done => po.approves(done.entries, key)))
+    }
+
+    add_approved_keys(edit translated, tried.entries)
+  }
 
   fallback.entries.filter(entry => offered.has(entry.key()) and not translated.has(entry.key()))
 }
