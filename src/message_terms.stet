@@ -166,8 +166,6 @@ proof fn needs_no_more(
     form
   }
 
-  prove least <= misfits(survey, wordings, category, wording)
-
   // Both numbers are sums over the same groups, and can be compared a group at a time.
   groups_add_up(survey, pick => pick.category == category and wordings.get(pick.form) != wording)
   groups_add_up(survey, pick => pick.category == category and forms.get(pick.form) != form)

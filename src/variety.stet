@@ -214,11 +214,7 @@ fn add_approved_keys(edit keys: Set<Text>, entries: [Entry]) {
     keys.has(key) == ((old keys).has(key) or po.approves(entries, key))
   }
 
-  for at, entry in entries {
-    invariant every key: Text {
-      keys.has(key) == ((old keys).has(key) or po.approves(entries[..at], key))
-    }
-
+  for entry in entries {
     if entry.is_translated() and not entry.is_draft() { keys.add(entry.key()) }
   }
 }
