@@ -127,10 +127,11 @@ placeholder that became `#` gives the count its name.
 
 **The app has to pass text for each plain placeholder,** such as `{year}`, as the old
 formatting would have shown it. Given the number 2027, ICU would show "2,027". It also has to pass a
-whole number for each `%d`, since Python showed 2.7 there as "2", and ICU shows "2.7". For
-`%c`, it passes the character and not its code. If a `%s` showed that code too, both now show the one
-text that's passed. A number's value is kept, but not how Python spelled a float: 2.0 shows as "2",
-and 1e-05 as "0.00001".
+whole number for each `%d`, since Python showed 2.7 there as "2", and ICU shows "2.7".
+
+For `%c`, the app passes the character and not its code. If a `%s` showed that code too, both now
+show the one text that's passed. A number keeps its value, but not how Python spelled a float: 2.0
+shows as "2", and 1e-05 as "0.00001".
 
 ## What's proved, and what's tested
 The proofs start from the entries, formula, conditions and placeholders as they were read, and from
@@ -151,7 +152,7 @@ Proved:
   else listed. It's only listed if its placeholders can't be read, don't suit the source text or
   would share a name, if a form is missing or empty, or if a category needs too many exceptions. With
   a template, it's also listed if it isn't in the template, if its source text was left out, or if
-  only one of the two is plural.
+  only one of the two is plural. A `%c` doesn't suit a value that's known to be a number.
 - **Source messages.** A source message shows its source text. A plural one shows the singular for 1
   and the plural for every other count, in any language. Each of the template's entries is in both
   the messages and the guide, or else is listed because of its placeholders. A template with a
@@ -159,11 +160,12 @@ Proved:
 - **One call.** With a template, every message that a run writes takes its count by the guide's name,
   and uses only the guide's arguments, each as the guide's kind. The guide has no argument that the
   source text lacks. This doesn't cover files that an earlier run left.
-- **Filling.** A variety is only filled with `--fill-varieties`, and only from its language's catalog
-  in the same run. Each of the language's approved messages that the variety has no approved
-  translation for is filled, or else listed for one of the causes above. Nothing else is filled, and
-  none of the variety's approved messages is replaced. At every checked count, under the variety's
-  conditions, a filled message shows the form that the language's formula picks.
+- **Filling.** A variety is only filled with `--fill-varieties`, and only from its fallbacks' catalogs
+  in the same run, in the order above. With no `@`, its language is the only one. Each of a fallback's
+  approved messages is filled, or else listed for one of the causes above, unless the variety or an
+  earlier fallback has an approved translation for it. Nothing else is filled, no key is filled twice,
+  and none of the variety's approved messages is replaced. At every checked count, under the
+  variety's conditions, a filled message shows the form that its fallback's formula picks.
 - **Drafts.** An entry is a draft if one of its `#,` lines has the word fuzzy, with no obsolete (`#~`)
   line between that and the entry. A draft is never among its catalog's approved messages, and never
   fills a variety.
@@ -178,14 +180,17 @@ Only tested:
 - Reading PO files. That includes telling which comments are an entry's, other ways to write the
   fuzzy flag, and obsolete entries.
 - Reading and evaluating formulas and conditions, and finding a catalog's language and its rules.
-- Telling a message's syntax, reading its placeholders, and the guess that `--guess-count` makes.
+- Telling a message's syntax, which includes listing "%user", reading its placeholders, and the
+  guess that `--guess-count` makes.
 - Finding an entry's notes and places, and counting the untranslated messages.
 - The files' paths, and that two catalogs for one language are refused before they share a file.
 - That a sound catalog or template isn't refused as a whole, with or without filling.
 - That the order of the catalogs changes no file, and that the files which aren't filled are the very
   same with and without `--fill-varieties`.
 - Passing the options on, and the exit codes.
-- Printing the report, including which reason and which example counts it gives for a message.
+- Printing the report, including which reason and which example counts it gives for a message, and
+  the warning about a Language header.
+- That the fallbacks' order is the one that gettext has.
 - That the real ICU agrees with the model, and how it formats a number. The model has no limit on a
   message's size, but ICU4C can't load one with more than 32,768 exceptions for counts above 32,767.
 - That a crash or a failing disk leaves the approved file and each source file whole, and that links
@@ -195,8 +200,8 @@ Four tests try the whole conversion:
 - src/main.tests runs the command on drawn catalogs, templates and rules, and shows the messages
   with a small ICU formatter of its own. It needs no other tools.
 - test/reference.py compares what gettext, printf and Python show before with what the real ICU
-  shows after, with and without a template, and for a filled variety. It's skipped without msgfmt,
-  g++ and ICU's headers.
+  shows after, with and without a template, for a filled variety, and for a value that's shown in
+  several ways. It's skipped without msgfmt, g++ and ICU's headers.
 - test/drafts.py compares the approved messages with those that msgfmt ships, for many arrangements
   of flags, comments and obsolete entries. It's skipped without msgfmt.
 - test/headers.py compares the formula that's used with C's and Python's gettext, for repeated and

@@ -1,4 +1,6 @@
 # Reviews
+Since these were written, both bugs and gap 4 have been mended. So has gap 1, but for a lone "%F".
+Gap 10 now gets a warning, and gap 9 is a rule in NOTES.md. The other gaps stay as they are.
 
 ## 2027-01-07, at 0f26eaf
 
