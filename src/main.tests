@@ -864,6 +864,32 @@ test "a message that can't be filled faithfully is listed, and gives exit code 1
   })
 }
 
+test "a message that's listed while filling isn't filled by a later catalog" with scenarios {
+  with_tool(() => {
+    write_file("rules.json", `{"pt": {"one": "i = 0..1"}, "pt-PT": {"one": "i = 1 and v = 0"}}`)
+    (day, hour) = (`msgid "day" msgid_plural "days"`, `msgid "hour" msgid_plural "hours"`)
+    formula = "nplurals=2; plural=n > 1;"
+    write_catalog("pt_PT@old", "")
+    write_catalog("pt@old", day + ` msgstr[0] "dya" msgstr[1] "dyas"`, formula)
+    write_catalog("pt_PT", day + ` msgstr[0] "dia" msgstr[1] "dias"`)
+    write_catalog("pt", hour + ` msgstr[0] "hora" msgstr[1] "horas"`, formula)
+
+    result = run_command("pt.po pt_PT.po pt@old.po pt_PT@old.po {filling} --max-exceptions 0")
+    excess = "category other would need 1 exception (the limit is 0)"
+    expect result.exit_code == 1 and result.stdout.ends_with("""
+      pt@old.po: 1 filled from pt.po
+      pt_PT@old.po: filling from pt@old.po:7: left out "day": {excess}: count 0 shows "dya", but count 2 shows "dyas"
+      pt_PT@old.po: filling from pt.po:7: left out "hour": {excess}: count 0 shows "hora", but count 2 shows "horas"
+      pt_PT@old.po: 0 approved, 0 drafts, 0 untranslated, 0 left out
+      pt_PT@old.po: 0 filled from pt@old.po
+      pt_PT@old.po: 0 filled from pt_PT.po
+      pt_PT@old.po: 0 filled from pt.po
+
+      """)
+    expect read_file("out/pt_PT@old.json") == "\{}\n"
+  })
+}
+
 test "a mistake in the conditions that filling needs changes no output" with scenarios {
   with_tool(() => {
     write_portuguese(`{"one": "n = 1..3", "few": "n = 3..4"}`)
@@ -1060,13 +1086,20 @@ const chain: List<Text> = ["xx_YY@z", "xx@z", "xx_YY", "xx"]
 
 test "the first of a drawn chain's catalogs with an approved translation decides each gap" (
   catalogs: [Entries; 4],
-  rows: [[Row; 9]; 4],
+  drawn_rows: [[Row; 9]; 4],
   is_in_run: [Bool; 4],
   limit: Small,
 ) with scenarios {
   with_tool(() => {
     // With one format, entries that have one position have one key.
     entries = catalogs.map(own => own.map(entry => drawn.Entry { ..entry, format: :c }))
+
+    // A fallback whose categories are its forms leaves out less, so more is listed while filling.
+    var rows = copy drawn_rows
+    for at in 1..each(1, 4) {
+      for edit row in rows[at] { row.category = row.form }
+    }
+
     present = [0, 1, 2, 3].filter(at => at == 0 or is_in_run[at])
     for at in present {
       write_file(
