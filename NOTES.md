@@ -1,10 +1,5 @@
 # Notes
 
-## Open questions about the spec
-- **Should a message be listed if it shows one value by both `%c` and `%s`?** It isn't, since nothing
-  says that the value is a number, and for text the two are alike. But given 65, Python showed
-  "%(k)c (%(k)s)" as "A (65)", and the new message has only one text for both.
-
 ## Rules that must always hold
 1. At every whole count in the checked range, a converted message shows the wording it showed before.
 2. A draft translation never becomes an approved one.
@@ -72,6 +67,7 @@
   type, or if either text has one with no equivalent. Showing a decimal as text has none, and nor
   has showing by `%c` a value that the source text also shows as an integer, or that `--guess-count`
   takes for the count. Where the source text has only `%d`, a `%c` is listed as another type.
+- A value that's shown by both `%c` and `%s` is converted, since nothing says that it's a number.
 - A message is listed if two of its values would get one name, as `{0}` and `{arg1}` would.
 - With no format flag, a message is printf if its source texts read as that, with no ASCII letter
   straight after a placeholder, and plain if nothing in it looks like a placeholder. Otherwise it's
