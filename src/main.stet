@@ -372,7 +372,7 @@ fn print_report(lines: [Text]) {
   for line in lines { Console.print(printf.replace_control_chars(line)) }
 }
 
-fn main() -> u8 {
+pub fn main() -> u8 {
   options = cli.read<Options>("replural") catch e { return cli.report(e) }
   is_complete = run(options) catch failure {
     return match failure {
