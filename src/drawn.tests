@@ -59,8 +59,8 @@ pub data Entry {
 pub type Entries = List<Entry> where it.size <= 5
 
 // Each entry has its position as its context.
-pub fn catalog_for(entries: [Entry], rows: [Row]) -> Text {
-  var text = "msgid \"\" msgstr \"Language: xx\\nPlural-Forms: {header_for(rows)}\"\n"
+pub fn catalog_for(code: Str, entries: [Entry], rows: [Row]) -> Text {
+  var text = "msgid \"\" msgstr \"Language: {code}\\nPlural-Forms: {header_for(rows)}\"\n"
   for index, entry in entries {
     if entry.follows_obsolete_draft { text += "#, fuzzy\n#~ msgid \"{index}\"\n#~ msgstr \"x\"\n" }
     text += "#, {entry.format.flag}{if entry.is_fuzzy { ", fuzzy" } else { "" }}\n#: a.c:1\n"
@@ -109,6 +109,10 @@ pub fn Entry.fewest_exceptions(self, rows: [Row], category: Int) -> Int {
     else 0
 }
 
+pub fn Entry.needs_too_many(self, rows: [Row], limit: Int) -> Bool {
+  [0, 1, 2].any(category => @fewest_exceptions(rows, category) > limit)
+}
+
 const who = `O'{#}`
 
 // `number` is the value of the placeholder that looks like the count, or none if it is the count.
@@ -140,6 +144,24 @@ pub fn Entry.new_call(self, rows: [Row], count: Int, number: Int?) -> Call {
   Call { count_name, count, category: categories[rows[count].category], values }
 }
 
+// One of a run's catalogs, with the codes that gettext tried after its own, in order.
+pub data Catalog {
+  file_name: Text,
+  code: Text,
+  fallbacks: List<Text>,
+  entries: List<Entry>,
+  rows: [Row; 9],
+}
+
+pub fn Catalog.approves(self, index: Int) -> Bool {
+  @entries.get(index) is some(entry) and entry.is_translated() and not entry.is_fuzzy
+}
+
+// gettext went by the fallback's formula, and the new system goes by the variety's conditions.
+pub fn filled_rows(variety: Catalog, fallback: Catalog) -> List<Row> {
+  List.filled_by(9, count => Row { ..variety.rows[count], form: fallback.rows[count].form })
+}
+
 // One message in a template, and in a catalog that may have fallen behind it. The source's first
 // two forms are its source texts. The translation is written in the source's format, whatever its
 // flag.
@@ -166,7 +188,7 @@ pub fn template_for(pairs: [Pair]) -> Text {
 }
 
 pub fn outdated_catalog_for(pairs: [Pair], rows: [Row]) -> Text {
-  var text = catalog_for([], rows)
+  var text = catalog_for("xx", [], rows)
   for index, pair in pairs {
     own = pair.translation
     if pair.state is :added { continue }

@@ -3,7 +3,7 @@
 import json
 import server/scenarios { read_file, run_command, write_file }
 import ./command { saved, with_tool }
-import ./drawn { Entries, Pairs, Row, Small }
+import ./drawn { Catalog, Entries, Pairs, Row, Small }
 import ./icu_reader
 
 // The line has to give the true number of exceptions, and two counts that show why.
@@ -25,6 +25,37 @@ fn check_excess(line: Str, entry: drawn.Entry, rows: [Row], limit: Int) {
   )
 }
 
+// The entry has to be listed if it needs too many exceptions, and otherwise written so that it
+// shows its old wording at every count. `listed` is its line of the report, and `text` is its
+// message.
+fn check_listed_or_shown(
+  entry: drawn.Entry,
+  rows: [Row],
+  limit: Int,
+  number: Int?,
+  listed: Str?,
+  text: Str?,
+) {
+  if entry.needs_too_many(rows, limit) {
+    expect text is none
+    check_excess(listed else panic("it isn't listed"), entry, rows, limit)
+    return
+  }
+
+  expect listed is none
+  message = text else panic("it isn't in its catalog")
+  for count in 0..rows.size {
+    expect icu_reader.show(message, entry.new_call(rows, count, number))
+      == entry.shown_before(rows, count, number)
+  }
+}
+
+// Returns the line that lists the entry at this position, among those that begin with `start`.
+fn listing_of(index: Int, report: Str, start: Str) -> Text? {
+  report.lines()
+    .first_where(line => line.starts_with(start) and line.contains("(context \"{index}\")"))
+}
+
 test "a drawn catalog shows the same wording afterward, and only what must be is left out" (
   entries: Entries,
   rows: [Row; 9],
@@ -32,7 +63,7 @@ test "a drawn catalog shows the same wording afterward, and only what must be is
   number: Int?,  // If this is none, the number is the count, and the command is told to guess so.
 ) with scenarios {
   with_tool(() => {
-    write_file("xx.po", drawn.catalog_for(entries, rows))
+    write_file("xx.po", drawn.catalog_for("xx", entries, rows))
     write_file("xx.json", drawn.rules_for(rows))
     options = "--max-exceptions {limit}{if number is none { " --guess-count" } else { "" }}"
     result = run_command("xx.po --rules xx.json --out out --max-count 8 {options}")
@@ -40,24 +71,16 @@ test "a drawn catalog shows the same wording afterward, and only what must be is
 
     var written = 0, left_out = 0
     for index, entry in entries {
-      listed = result.stdout.lines().first_where(line => line.contains("(context \"{index}\")"))
+      listed = listing_of(index, result.stdout, "xx.po:")
       if not entry.is_translated() {
         expect listed is none
       } else if entry.is_unfinished(rows) {
         left_out += 1
         expect listed is some(line) and line.contains(" is empty")
-      } else if [0, 1, 2].any(category => entry.fewest_exceptions(rows, category) > limit) {
-        left_out += 1
-        check_excess(listed else panic("it isn't listed"), entry, rows, limit)
       } else {
-        written += 1
-        expect listed is none
         text = (if entry.is_fuzzy { drafts } else { approved }).get(entry.key(index))
-          else panic("it isn't in its catalog")
-        for count in 0..rows.size {
-          expect icu_reader.show(text, entry.new_call(rows, count, number))
-            == entry.shown_before(rows, count, number)
-        }
+        check_listed_or_shown(entry, rows, limit, number, listed, text)
+        if listed is none { written += 1 } else { left_out += 1 }
       }
     }
 
@@ -96,8 +119,7 @@ test "the guide's call shows the old wording of a drawn template, and of its out
         }
       }
 
-      listed = result.stdout.lines()
-        .first_where(line => line.starts_with("xx.po:") and line.contains("(context \"{index}\")"))
+      listed = listing_of(index, result.stdout, "xx.po:")
       if not pair.is_translated() {
         expect listed is none
       } else if pair.refusal(rows) is some(reason) {
@@ -122,11 +144,79 @@ test "the guide's call shows the old wording of a drawn template, and of its out
   })
 }
 
-// The variety's approved file is last.
-fn files_of_drawn_run(out: Str) -> List<Text> {
-  ["xx", "drafts/xx", "drafts/xx_YY", "xx_YY"].map(
-    name => read_file("{out}/{name}.json") else panic("{name} wasn't written")
-  )
+// Runs the catalogs unfilled, filled, and filled in the opposite order, and checks every file and
+// the whole report. Their entries that have one position have to have one key.
+fn check_filling(catalogs: [Catalog], limit: Int) {
+  for catalog in catalogs {
+    write_file(catalog.file_name, drawn.catalog_for(catalog.code, catalog.entries, catalog.rows))
+  }
+
+  conditions = catalogs.map(catalog => "\"{catalog.code}\": {drawn.conditions_for(catalog.rows)}")
+  write_file("xx.json", "\{{conditions.join(", ")}}")
+  files = catalogs.map(catalog => catalog.file_name)
+  options = "--rules xx.json --max-count 8 --max-exceptions {limit}"
+  unfilled = run_command("{files.join(" ")} {options} --out unfilled")
+  result = run_command("{files.join(" ")} {options} --out out --fill-varieties")
+  _ = run_command("{files.reversed().join(" ")} {options} --out reversed --fill-varieties")
+
+  var report = List<Text>()
+  for catalog in catalogs {
+    (approved, drafts) = ("{catalog.code}.json", "drafts/{catalog.code}.json")
+    expect is_same_in("reversed", approved) and is_same_in("reversed", drafts)
+    expect is_same_in("unfilled", drafts)
+    expect is_same_in("unfilled", approved) or not catalog.fallbacks.is_empty()
+
+    // What couldn't be filled is listed just before the catalog's totals, and the rest follows
+    // them.
+    own = unfilled.stdout.lines().filter(line => line.starts_with("{catalog.file_name}:"))
+    (listed, totals) = check_gaps(catalog, catalogs, limit, result.stdout)
+    for line in own[..own.size - 1] { report.push(line) }
+    report += listed + [own[own.size - 1]] + totals
+  }
+
+  expect result.stdout == report.join("\n") + "\n"
+  expect result.exit_code
+    == if result.stdout.contains("filling from") { 1 } else { unfilled.exit_code }
+}
+
+// Whether the run into this folder wrote the file just as the run into out did.
+fn is_same_in(folder: Str, name: Str) -> Bool {
+  read_file("out/{name}") is some(contents) and read_file("{folder}/{name}") == contents
+}
+
+// The variety has to keep its own messages, and gain just those of its gaps that aren't listed.
+// Returns the lines that should list the others, and those that should give each fallback's total.
+fn check_gaps(
+  variety: Catalog,
+  catalogs: [Catalog],
+  limit: Int,
+  report: Str,
+) -> (List<Text>, List<Text>) {
+  (own, approved) = (saved("unfilled/{variety.code}.json"), saved("out/{variety.code}.json"))
+  expect own.all((key, text) => approved.get(key) == text)
+
+  var tried: List<Catalog> = [variety], all_filled = 0
+  var listings = List<Text>(), totals = List<Text>()
+  for code in variety.fallbacks {
+    fallback = catalogs.first_where(catalog => catalog.code == code) else continue
+    (offered, rows) = (saved("unfilled/{code}.json"), drawn.filled_rows(variety, fallback))
+    var filled = 0
+    for index, entry in fallback.entries {
+      key = entry.key(index)
+      if tried.any(earlier => earlier.approves(index)) or not offered.has(key) { continue }
+
+      listed = listing_of(index, report, "{variety.file_name}: filling from {fallback.file_name}:")
+      check_listed_or_shown(entry, rows, limit, 42, listed, approved.get(key))
+      if listed is some(line) { listings.push(line) } else { filled += 1 }
+    }
+
+    totals.push("{variety.file_name}: {filled} filled from {fallback.file_name}")
+    all_filled += filled
+    tried.push(fallback)
+  }
+
+  expect approved.size == own.size + all_filled
+  (listings, totals)
 }
 
 test "a drawn variety only gains messages, which show their old wording, in either order" (
@@ -136,137 +226,50 @@ test "a drawn variety only gains messages, which show their old wording, in eith
   own_rows: [Row; 9],
   limit: Small,
 ) with scenarios {
-  with_tool(() => {
-    // Entries that have one position and one format have one key.
-    var own_entries = copy drawn_entries[..]
-    for at in 0..min(own_entries.size, entries.size) { own_entries[at].format = entries[at].format }
-    write_file("xx.po", drawn.catalog_for(entries, rows))
-    write_file("yy.po", drawn.catalog_for(own_entries, own_rows).replace(": xx", ": xx_YY"))
-    write_file(
-      "xx.json",
-      "\{\"xx\": {drawn.conditions_for(rows)}, \"xx-YY\": {drawn.conditions_for(own_rows)}}",
-    )
+  // Entries that have one position and one format have one key.
+  var own_entries = copy drawn_entries[..]
+  for at in 0..min(own_entries.size, entries.size) { own_entries[at].format = entries[at].format }
 
-    options = "--rules xx.json --max-count 8 --max-exceptions {limit}"
-    unfilled = run_command("xx.po yy.po {options} --out unfilled")
-    result = run_command("xx.po yy.po {options} --out out --fill-varieties")
-    _ = run_command("yy.po xx.po {options} --out reversed --fill-varieties")
-    expect files_of_drawn_run("reversed") == files_of_drawn_run("out")
-    expect files_of_drawn_run("unfilled")[..3] == files_of_drawn_run("out")[..3]
+  language = Catalog { file_name: "xx.po", code: "xx", fallbacks: [], entries, rows }
+  variety = Catalog {
+    file_name: "yy.po",
+    code: "xx_YY",
+    fallbacks: ["xx"],
+    entries: own_entries,
+    rows: own_rows,
+  }
 
-    (own, approved) = (saved("unfilled/xx_YY.json"), saved("out/xx_YY.json"))
-    expect own.all((key, text) => approved.get(key) == text)
-
-    // gettext went by the language's formula, and the new system goes by the variety's conditions.
-    mixed = List.filled_by(9, count => Row { ..own_rows[count], form: rows[count].form })
-    var filled = 0, left_out = 0
-    for index, entry in entries {
-      listed = result.stdout.lines().first_where(
-        line => line.contains("filling from") and line.contains("(context \"{index}\")")
-      )
-      has_own =
-        own_entries.get(index) is some(rival) and rival.is_translated() and not rival.is_fuzzy
-      if has_own or not saved("out/xx.json").has(entry.key(index)) {
-        expect listed is none
-      } else if [0, 1, 2].any(category => entry.fewest_exceptions(mixed, category) > limit) {
-        left_out += 1
-        check_excess(listed else panic("it isn't listed"), entry, mixed, limit)
-      } else {
-        filled += 1
-        expect listed is none
-        for count in 0..rows.size {
-          expect icu_reader.show(approved[entry.key(index)], entry.new_call(mixed, count, 42))
-            == entry.shown_before(rows, count, 42)
-        }
-      }
-    }
-
-    expect approved.size == own.size + filled
-    expect result.stdout.lines().filter(line => not line.contains("filling from"))
-      == (unfilled.stdout + "yy.po: {filled} filled from xx.po\n").lines()
-    expect result.exit_code == if left_out == 0 { unfilled.exit_code } else { 1 }
-  })
+  with_tool(() => check_filling([language, variety], limit))
 }
 
-// gettext tries the first of these, and then the others in order.
-const chain: List<Text> = ["xx_YY@z", "xx@z", "xx_YY", "xx"]
+// Each code, with those that gettext tries after it.
+const chain: List<(Text, List<Text>)> = [
+  ("xx_YY@z", ["xx@z", "xx_YY", "xx"]),
+  ("xx@z", ["xx"]),
+  ("xx_YY", ["xx"]),
+  ("xx", []),
+]
 
 test "the first of a drawn chain's catalogs with an approved translation decides each gap" (
-  catalogs: [Entries; 4],
+  drawn_entries: [Entries; 4],
   drawn_rows: [[Row; 9]; 4],
   is_in_run: [Bool; 4],
   limit: Small,
 ) with scenarios {
-  with_tool(() => {
+  // A fallback whose categories are its forms leaves out less, so more is listed while filling.
+  var rows = copy drawn_rows
+  for at in 1..each(1, 4) {
+    for edit row in rows[at] { row.category = row.form }
+  }
+
+  var catalogs = List<Catalog>()
+  for at, (code, fallbacks) in chain {
+    if at > 0 and not is_in_run[at] { continue }
+
     // With one format, entries that have one position have one key.
-    entries = catalogs.map(own => own.map(entry => drawn.Entry { ..entry, format: :c }))
+    entries = drawn_entries[at].map(entry => drawn.Entry { ..entry, format: :c })
+    catalogs.push(Catalog { file_name: "{code}.po", code, fallbacks, entries, rows: rows[at] })
+  }
 
-    // A fallback whose categories are its forms leaves out less, so more is listed while filling.
-    var rows = copy drawn_rows
-    for at in 1..each(1, 4) {
-      for edit row in rows[at] { row.category = row.form }
-    }
-
-    present = [0, 1, 2, 3].filter(at => at == 0 or is_in_run[at])
-    for at in present {
-      write_file(
-        "{chain[at]}.po",
-        drawn.catalog_for(entries[at], rows[at]).replace(": xx", ": {chain[at]}"),
-      )
-    }
-
-    conditions = present.map(at => "\"{chain[at]}\": {drawn.conditions_for(rows[at])}")
-    write_file("xx.json", "\{{conditions.join(", ")}}")
-    files = present.map(at => "{chain[at]}.po")
-    options = "--rules xx.json --max-count 8 --max-exceptions {limit}"
-    unfilled = run_command("{files.join(" ")} {options} --out unfilled")
-    result = run_command("{files.join(" ")} {options} --out out --fill-varieties")
-    _ = run_command("{files.reversed().join(" ")} {options} --out reversed --fill-varieties")
-    expect read_file("reversed/xx_YY@z.json") == read_file("out/xx_YY@z.json")
-
-    (own, approved) = (saved("unfilled/xx_YY@z.json"), saved("out/xx_YY@z.json"))
-    expect own.all((key, text) => approved.get(key) == text)
-
-    report = result.stdout.lines().filter(line => line.starts_with("xx_YY@z.po: "))
-    listed = report.filter(line => line.contains("filling from"))
-    var totals = List<Text>(), all_filled = 0, left_out = 0
-    for at in present[1..] {
-      mixed = List.filled_by(9, count => Row { ..rows[0][count], form: rows[at][count].form })
-      var filled = 0
-      for index, entry in entries[at] {
-        deciding = present.first_where(
-          tried => entries[tried].get(index) is some(it) and it.is_translated() and not it.is_fuzzy
-        )
-        if deciding != at or not saved("unfilled/{chain[at]}.json").has(entry.key(index)) {
-          continue
-        }
-
-        if [0, 1, 2].any(category => entry.fewest_exceptions(mixed, category) > limit) {
-          line = listed.get(left_out) else panic("it isn't listed")
-          expect line.contains("from {chain[at]}.po:") and line.contains("(context \"{index}\")")
-          check_excess(line, entry, mixed, limit)
-          left_out += 1
-          continue
-        }
-
-        filled += 1
-        text = approved.get(entry.key(index)) else panic("it isn't filled")
-        for count in 0..9 {
-          expect icu_reader.show(text, entry.new_call(mixed, count, 42))
-            == entry.shown_before(rows[at], count, 42)
-        }
-      }
-
-      totals.push("xx_YY@z.po: {filled} filled from {chain[at]}.po")
-      all_filled += filled
-    }
-
-    expect approved.size == own.size + all_filled and listed.size == left_out
-    usual_report = unfilled.stdout.lines().filter(line => line.starts_with("xx_YY@z.po: "))
-    expect report.join("\n")
-      == (usual_report[..usual_report.size - 1] + listed + usual_report.last_items(1)).join("\n")
-        + totals.map(line => "\n{line}").join("")
-    expect result.exit_code
-      == if result.stdout.contains("filling from") { 1 } else { unfilled.exit_code }
-  })
+  with_tool(() => check_filling(catalogs, limit))
 }
