@@ -1,7 +1,7 @@
 // Tests the command as a whole: its files, options and exit codes. The main_*.tests files each try
 // one of its jobs.
 import server/scenarios { CommandResult, check_all_or_nothing, read_file, run_command, write_file }
-import ./command { arg1, french, japanese, only, refusal, saved, usual, with_tool }
+import ./command { arg1, french, japanese, only, refusal, saved, usual, with_tool, write_catalog }
 import ./fixtures { rules_file }
 
 const french_message: Text =
@@ -38,6 +38,42 @@ test "a message that's left out gives exit code 1, and the rest is written" with
         + `(the limit is 0): count 0 shows "%d fichiers", but count 1 shows "%d fichier"`
     expect read_file("out/fr.json") == "\{}\n"
     expect read_file("out/drafts/fr.json") == only("Today", "Aujourd''hui")
+  })
+}
+
+test "a category gets as many exceptions as the limit allows, and none for alike forms"
+    with scenarios {
+  with_tool(() => {
+    write_file("rules.json", `{"is": {"one": "n = 1"}}`)
+    write_catalog(
+      "is",
+      """
+        msgid "day" msgid_plural "days" msgstr[0] "dagur" msgstr[1] "dagar"
+        msgid "year" msgid_plural "years" msgstr[0] "ár" msgstr[1] "ár"
+        """,
+      "nplurals=2; plural=n%10!=1 || n%100==11;",
+    )
+
+    expect run_command("is.po --rules rules.json --out out --max-count 130") == CommandResult {
+      stdout: "is.po: for counts 0 to 130, one is form 0, other is form 0 or 1\n"
+        + "is.po: 2 approved, 0 drafts, 0 untranslated, 0 left out\n",
+    }
+
+    exceptions = [21, 31, 41, 51, 61, 71, 81, 91, 101, 121].map(count => "={count} \{dagur} ")
+    expect saved("out/is.json")["day"]
+      == "\{count, plural, {exceptions.join("")}one \{dagur} other \{dagar}}"
+
+    expect run_command("is.po --rules rules.json --out out --max-count 131") == CommandResult {
+      exit_code: 1,
+      stdout: """
+        is.po: for counts 0 to 131, one is form 0, other is form 0 or 1
+        is.po:7: left out "day": category other would need 11 exceptions (the limit is 10): count 21 shows "dagur", but count 0 shows "dagar"
+        is.po: 1 approved, 0 drafts, 0 untranslated, 1 left out
+
+        """,
+    }
+
+    expect saved("out/is.json").keys() == ["year"]
   })
 }
 
@@ -96,6 +132,16 @@ test "a mistake in any input changes no output" with scenarios {
     expect run_command("fr.po {usual} --max-exceptions -1").exit_code == 2
     expect run_command(usual).exit_code == 2
     expect read_file("out/fr.json") is none
+  })
+}
+
+test "two catalogs for one language are refused, though their messages differ" with scenarios {
+  with_tool(() => {
+    write_file("de/app.po", `msgid "" msgstr "Language: de" msgid "Open" msgstr "Öffnen"`)
+    write_file("de/site.po", `msgid "" msgstr "Language: de" msgid "Close" msgstr "Schließen"`)
+    expect run_command("de/app.po de/site.po {usual}")
+      == refusal("de/app.po and de/site.po are both for de; give each its own --out")
+    expect read_file(each("out/de.json", "out/drafts/de.json")) is none
   })
 }
 

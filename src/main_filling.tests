@@ -331,3 +331,14 @@ test "a mistake in the conditions that filling needs changes no output" with sce
     expect read_file("out/pt.json") is none
   })
 }
+
+test "a variety doesn't take the conditions of its language with the same @ ending" with scenarios {
+  with_tool(() => {
+    write_file("rules.json", `{"sr@latin": {"one": "i = 1 and v = 0"}}`)
+    write_catalog("sr@latin", `msgid "day" msgid_plural "days" msgstr[0] "dan" msgstr[1] "dana"`)
+    write_catalog("sr_RS@latin", "")
+    expect run_command("sr@latin.po sr_RS@latin.po {filling}")
+      == refusal("sr_RS@latin.po: the rules file has nothing for sr_RS@latin")
+    expect read_file(each("out/sr@latin.json", "out/sr_RS@latin.json")) is none
+  })
+}

@@ -1,6 +1,7 @@
 // Tests how the command converts placeholders, and which ones it lists.
 import server/scenarios { CommandResult, read_file, run_command, write_file }
 import ./command { arg1, saved, templated, usual, with_tool, write_catalog, write_template }
+import ./fixtures { russian_header }
 
 const unclear =
   "it has no format flag, and its placeholders are unclear; add a flag or use --unflagged"
@@ -81,6 +82,64 @@ test "a translation that shows a number as a character is listed" with scenarios
 
     expect saved("out/de.json").values()
       == ["Das Byte ist {arg1}", `Option {arg1} nimmt {arg2, number, ::group-off}`]
+  })
+}
+
+test "a value shown by %c and %s is converted, unlike a decimal as text or an unfinished plural"
+    with scenarios {
+  with_tool(() => {
+    write_catalog(
+      "ru",
+      """
+        msgid "day" msgid_plural "days" msgstr[0] "день" msgstr[1] "дня"
+        msgid "hour" msgid_plural "hours" msgstr[0] "час" msgstr[1] "" msgstr[2] "часов"
+        #, python-format
+        msgid "%(x)s (%(x).1f)" msgstr "%(x)s"
+        #, python-format
+        msgid "Key %(k)c (%(k)s)" msgstr "Клавиша %(k)c (%(k)s)"
+        """,
+      russian_header,
+    )
+
+    expect run_command("ru.po {usual}") == CommandResult {
+      exit_code: 1,
+      stdout: """
+        ru.po: for counts 0 to 100, one is form 0, few is form 1, many is form 2
+        ru.po:7: left out "day": count 0 uses form 2, which is missing
+        ru.po:8: left out "hour": count 2 uses form 1, which is empty
+        ru.po:10: left out "%(x)s (%(x).1f)": x in "%(x)s" shows a decimal as text, which has no equivalent
+        ru.po: 1 approved, 0 drafts, 0 untranslated, 3 left out
+
+        """,
+    }
+
+    expect saved("out/ru.json").values() == [`Клавиша {k} ({k})`]
+  })
+}
+
+test "a guessed count may be grouped, but can't be shown as a character" with scenarios {
+  with_tool(() => {
+    write_catalog(
+      "de",
+      """
+        #, python-brace-format
+        msgid "One file" msgid_plural "\{n:,} files" msgstr[0] "\{n:,} Datei" msgstr[1] "\{n:,} Dateien"
+        #, python-format
+        msgid "One key" msgid_plural "%(count)c keys" msgstr[0] "Eine Taste" msgstr[1] "%(count)c Tasten"
+        """,
+    )
+
+    expect run_command("de.po {usual} --guess-count") == CommandResult {
+      exit_code: 1,
+      stdout: """
+        de.po: for counts 0 to 100, one is form 0, other is form 1
+        de.po:10: left out "One key": count in "%(count)c Tasten" {as_character}
+        de.po: 1 approved, 0 drafts, 0 untranslated, 1 left out
+
+        """,
+    }
+
+    expect saved("out/de.json").values() == [`{n, plural, one {# Datei} other {# Dateien}}`]
   })
 }
 

@@ -136,6 +136,15 @@ test "a number that's only grouped can stand in for an integer, and be guessed t
     == `{count, plural, one {{n, number, ::precision-unlimited}} other {b}}`
 }
 
+test "a number that the singular repeats is only guessed to be the count if it's all the same" {
+  options = Options { unflagged: :brace, guess_count: true }
+  counted = each(`{n:d} a|{n:,} a`, `{n:,} a|{n:,} b`, `{m:,} a|{n:,} a`, `x {n:,} a|x {n:,d} a`)
+  expect plural(counted, `{n:,}|b`, options: options) == `{n, plural, one {#} other {b}}`
+
+  uncounted = each(`x {n:,d} a|y {n:,} a`, `{n:,} a{m}|{n:,} a`, `{n:,} a|{n:,} a{m}`)
+  expect plural(uncounted, `{n:,}|b`, options: options).starts_with(`{count, plural, one {{n, `)
+}
+
 test "`count` is a name like any other, and the real count gives way to it" {
   expect plural(each("%(count)s file|files", "%(count)s a|%(count)s b"), "%(count)s|b")
     == `{count_, plural, one {{count}} other {b}}`
