@@ -10,6 +10,8 @@ pub data Continued { index: Int }
 // What the app's code says about a message: its `#.` lines, and the words of its `#:` lines.
 pub data Remarks { notes: List<Text> = [], places: List<Text> = [] }
 
+pub data Comments { flags: List<Text> = [], remarks: Remarks = Remarks {} }
+
 // The line begins with "#,", and has the word fuzzy somewhere between commas or white space.
 pub spec fn says_fuzzy(line: [u8]) -> Bool {
   line.starts_with("#,") and any at in 2..line.size { is_word_at(line[2..], "fuzzy", at - 2) }
@@ -32,50 +34,41 @@ pub spec fn marks_draft(lines: [Str]) -> Bool {
   }
 }
 
-// Each line begins with #.
-pub fn flags_in(lines: [Str]) -> List<Text> {
-  claim if succeeds and marks_draft(lines) { result.has("fuzzy") }
+// Each line begins with #. The remarks are skipped unless they're asked for.
+pub fn parse(lines: [Str], keeps_remarks: Bool) -> Comments {
+  claim if succeeds and marks_draft(lines) { result.flags.has("fuzzy") }
 
-  var flags = List<Text>()
+  var found = Comments {}
   for index, line in lines {
     // Only an obsolete entry takes a flag away.
     invariant every at in 0..index {
       if says_fuzzy(lines[at])
           and every later in at + 1..index { not lines[later].starts_with("#~") } {
-        flags.has("fuzzy")
+        found.flags.has("fuzzy")
       }
     }
 
     (has_translation, comment) = cut_at_comment(line)
 
-    // The flags so far belonged to this obsolete entry.
-    if has_translation and line.starts_with("#~") { flags.clear() }
+    // The comments so far belonged to this obsolete entry.
+    if has_translation and line.starts_with("#~") { found = Comments {} }
 
     if comment.first_bytes(2) is "#," | "#=" | "#!" {
       if comment.ends_with("\\") { fail Continued { index } }
-      flags += split_flags(comment[2..])
+      found.flags += split_flags(comment[2..])
+    } else if keeps_remarks {
+      found.remarks.add(comment)
     }
   }
 
-  flags
+  found
 }
 
-// Each line begins with #.
-pub fn remarks_in(lines: [Str]) -> Remarks {
-  var remarks = Remarks {}
-  for line in lines {
-    (has_translation, comment) = cut_at_comment(line)
-
-    // The remarks so far belonged to this obsolete entry.
-    if has_translation and line.starts_with("#~") { remarks = Remarks {} }
-
-    if comment.strip_prefix("#.") is some(note) { remarks.notes.push(note.trim()) }
-    if comment.strip_prefix("#:") is some(places) {
-      for place in places.words() { remarks.places.push(place) }
-    }
+fn Remarks.add(edit self, comment: Str) {
+  if comment.strip_prefix("#.") is some(note) { @notes.push(note.trim()) }
+  if comment.strip_prefix("#:") is some(places) {
+    for place in places.words() { @places.push(place) }
   }
-
-  remarks
 }
 
 fn split_flags(list: Str) -> List<Text> {

@@ -1,6 +1,6 @@
 // Reads the old catalogs, which are gettext PO files.
 import scan
-import ./comments { Remarks }
+import ./comments { Comments, Remarks }
 
 pub data Catalog { header: Text, entries: List<Entry> }
 
@@ -105,8 +105,8 @@ fn parse_entries(text: Str, keeps_remarks: Bool) -> Catalog {
   claim if succeeds { has_distinct_keys(result.entries) }
 
   // Each entry gets the flags of the comments that were read just before it.
-  claim before parse_entry(_, _, given, _) {
-    last comments.flags_in(_) returned found and given == found
+  claim before parse_entry(_, _, given) {
+    last comments.parse(_, _) returned found and given.flags == found.flags
   }
 
   lines = scan.LineIndex.new(text)
@@ -116,11 +116,11 @@ fn parse_entries(text: Str, keeps_remarks: Bool) -> Catalog {
       any key in keys { key == key_of(entry) }
     }
 
-    (flags, remarks) = parse_comments(edit input, keeps_remarks)
+    above = parse_comments(edit input, keeps_remarks)
     if input.is_at_end() { return catalog }
 
     start = input.offset()
-    entry = parse_entry(edit input, lines.line_at(start), flags, remarks)
+    entry = parse_entry(edit input, lines.line_at(start), above)
     key = entry.key()
     if keys.has(key) { fail input.error_at(start, "this message is defined twice") }
     keys.add(key)
@@ -128,28 +128,21 @@ fn parse_entries(text: Str, keeps_remarks: Bool) -> Catalog {
   }
 }
 
-// Skips to the next entry, and returns its flags and its remarks.
-fn parse_comments(edit input: scan.Scanner, keeps_remarks: Bool) -> (List<Text>, Remarks) {
+// Skips to the next entry, and returns its comments.
+fn parse_comments(edit input: scan.Scanner, keeps_remarks: Bool) -> Comments {
   var lines = List<Str>(), starts = List<Size>()
   while input.skip_to_token() == '#' {
     starts.push(input.offset())
     lines.push(input.eat_until('\n'))
   }
 
-  flags = comments.flags_in(lines) catch continued {
+  comments.parse(lines, keeps_remarks) catch continued {
     fail input.error_at(starts[continued.index], "a line of flags can't end in a backslash")
   }
-
-  (flags, if keeps_remarks { comments.remarks_in(lines) } else { Remarks {} })
 }
 
-fn parse_entry(
-  edit input: scan.Scanner,
-  line: Int,
-  take flags: List<Text>,
-  take remarks: Remarks,
-) -> Entry {
-  claim if succeeds { result.flags == old flags }
+fn parse_entry(edit input: scan.Scanner, line: Int, take above: Comments) -> Entry {
+  claim if succeeds { result.flags == (old above).flags }
 
   context = parse_field(edit input, "msgctxt")
   source = parse_field(edit input, "msgid") else fail input.error("expected msgid")
@@ -169,6 +162,7 @@ fn parse_entry(
     if forms.is_empty() { fail input.error("expected msgstr[0]") }
   }
 
+  Comments { flags, remarks } = take above
   Entry { line, flags, remarks, context, source, source_plural, forms }
 }
 
