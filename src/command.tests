@@ -37,13 +37,13 @@ pub fn with_tool(scene: fn()) {
 }
 
 // The first entry is on line 7.
-pub fn write_catalog(language: Str, entries: Str, formula: Str = "nplurals=2; plural=n != 1;") {
+pub fn write_catalog(code: Str, entries: Str, formula: Str = "nplurals=2; plural=n != 1;") {
   write_file(
-    "{language}.po",
+    "{code}.po",
     """
       msgid ""
       msgstr ""
-      "Language: {language}\\n"
+      "Language: {code}\\n"
       "Content-Type: text/plain; charset=UTF-8\\n"
       "Plural-Forms: {formula}\\n"
 

@@ -96,9 +96,9 @@ spec fn is_convertible(
 // The entry's forms, with any template's flags and source texts. It's none if the template has no
 // source message for it, or if only one of the two is plural.
 spec fn as_called(entry: Entry, template: Template?) -> Entry? {
-  app = template else return entry
-  current = try app.entries.get(entry.key())
-  if app.guide.has(entry.key())
+  given = template else return entry
+  current = try given.entries.get(entry.key())
+  if given.guide.has(entry.key())
       and (current.source_plural is none) == (entry.source_plural is none) {
     Entry { ..current, forms: entry.forms }
   } else {
@@ -118,13 +118,13 @@ pub fn convert(
   template: Template? = none,
 ) -> Conversion {
   claim result.is_made_from(entries, survey, options, template)
-  claim if template is some(app) and app.options == options { result.follows(app) }
+  claim if template is some(given) and given.options == options { result.follows(given) }
   claim every approved in result.approved { po.approves(entries, approved.key) }
 
   var conversion = Conversion { approved: [], drafts: [], problems: [], untranslated: 0 }
   for at, entry in entries {
     invariant conversion.is_made_from(entries[..at], survey, options, template)
-    invariant if template is some(app) and app.options == options { conversion.follows(app) }
+    invariant if template is some(given) and given.options == options { conversion.follows(given) }
 
     if not entry.is_translated() {
       conversion.untranslated += 1
@@ -138,7 +138,7 @@ pub fn convert(
     }
   }
 
-  if template is some(app) { conversion.untranslated = app.untranslated_in(entries) }
+  if template is some(given) { conversion.untranslated = given.untranslated_in(entries) }
   conversion
 }
 
@@ -164,13 +164,15 @@ fn convert_entry(entry: Entry, survey: Survey?, options: Options, template: Temp
     :refused(_) => not is_convertible(entry, survey, options, template)
   }
 
-  claim if result is :converted(converted) and template is some(app) and app.options == options {
-    app.describes(converted)
+  claim if result is :converted(converted)
+      and template is some(given)
+      and given.options == options {
+    given.describes(converted)
   }
 
   text = {
-    if template is some(app) {
-      convert_forms(app.translated_by(entry), survey, options)
+    if template is some(given) {
+      convert_forms(given.translated_by(entry), survey, options)
     } else {
       convert_forms(entry, survey, options)
     }

@@ -23,10 +23,10 @@ pub const rules_file = """
 
 pub fn survey_of(
   header: Str,
-  language: Str,
+  code: Str,
   max_count: Size = 200,
   max_exceptions: Size = 3,
 ) -> Survey {
-  conditions = rules.parse_file(rules_file).for_language(language) else panic("no such fixture")
+  conditions = rules.parse_file(rules_file).for_code(code) else panic("no such fixture")
   Survey.new(formula.parse(header), conditions, Limits { max_count, max_exceptions })
 }

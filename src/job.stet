@@ -2,6 +2,7 @@
 import json
 import ./conversion { Conversion, Message }
 import ./formula { Formula }
+import ./language_code
 import ./message { Options }
 import ./po { Catalog, Entry }
 import ./rules { RulesFile }
@@ -12,7 +13,7 @@ import ./variety { Filling }
 pub data Settings {
   rules: RulesFile,
   // Overrides the catalog's Language header.
-  language: Text?,
+  code: Text?,
   limits: Limits,
   options: Options,
   template: Template? = none,
@@ -21,9 +22,9 @@ pub data Settings {
 
 pub data Job {
   file_name: Text,
-  language: Text,
-  // Whether the command line names that language, by --language or in the catalog's path.
-  is_language_named: Bool,
+  code: Text,
+  // Whether the command line names that code, by --language or in the catalog's path.
+  is_code_named: Bool,
   // There's only a survey if the catalog has plural messages.
   survey: Survey?,
   conversion: Conversion,
@@ -35,9 +36,6 @@ pub data Job {
 // A mistake that keeps the whole catalog from being converted.
 pub data Failed { reason: Text }
 
-const language_bytes =
-  ascii_set_where(c => c is 'a'..='z' | 'A'..='Z' | '0'..='9' | '_' | '-' | '@' | '.')
-
 pub fn run(file_name: Str, bytes: [u8], settings: Settings) -> Job {
   claim if succeeds {
     po.parse(bytes) returns catalog
@@ -46,8 +44,10 @@ pub fn run(file_name: Str, bytes: [u8], settings: Settings) -> Job {
       )
   }
 
-  claim if succeeds and settings.template is some(app) and app.options == settings.options {
-    result.conversion.follows(app)
+  claim if succeeds
+      and settings.template is some(template)
+      and template.options == settings.options {
+    result.conversion.follows(template)
   }
 
   // No draft's key is among the approved messages.
@@ -71,7 +71,7 @@ pub fn run(file_name: Str, bytes: [u8], settings: Settings) -> Job {
   claim if succeeds and po.parse(bytes) returns catalog {
     if result.survey is some(survey) {
       survey.formula == formula.parse(catalog.field("Plural-Forms") else formula.default_header)
-        and survey.rules == settings.rules.for_language(result.language)
+        and survey.rules == settings.rules.for_code(result.code)
         and survey.limits == settings.limits
     } else {
       every entry in catalog.entries {
@@ -81,39 +81,35 @@ pub fn run(file_name: Str, bytes: [u8], settings: Settings) -> Job {
   }
 
   catalog = po.parse(bytes) catch e { fail Failed { reason: "line {e.line}: {e.reason}" } }
-  language = language_of(catalog, settings)
+  code = code_of(catalog, settings)
   survey: Survey? = if conversion.needs_survey(catalog.entries) {
-    survey_of(catalog, language, settings)
+    survey_of(catalog, code, settings)
   } else {
     none
   }
 
   converted = conversion.convert(catalog.entries, survey, settings.options, settings.template)
   entries: List<Entry> = if settings.fills_varieties { take catalog.entries } else { [] }
-  is_language_named = settings.language is not none or names_language(file_name, language)
-  Job { file_name, language, is_language_named, survey, conversion: converted, entries }
+  is_code_named = settings.code is not none or names_code(file_name, code)
+  Job { file_name, code, is_code_named, survey, conversion: converted, entries }
 }
 
 // As both po/de.po and locale/de/LC_MESSAGES/app.po do for de.
-fn names_language(path: Str, language: Str) -> Bool {
-  path.trim_suffix(".po").split('/').has(language)
-}
+fn names_code(path: Str, code: Str) -> Bool { path.trim_suffix(".po").split('/').has(code) }
 
-// The language becomes a file's name, so it has to be a harmless one.
-fn language_of(catalog: Catalog, settings: Settings) -> Text {
-  language: Text = if settings.language is some(given) {
+fn code_of(catalog: Catalog, settings: Settings) -> Text {
+  code: Text = if settings.code is some(given) {
     given
   } else {
     catalog.field("Language")
       else fail Failed { reason: "there's no Language header; use --language" }
   }
 
-  starts_with_letter = language.get(0) is some(first) and first.is_letter()
-  if not starts_with_letter or not language.bytes.all(byte => language_bytes.has(byte)) {
-    fail Failed { reason: "{json.quote(language)} isn't a language code" }
+  if not language_code.is_valid(code) {
+    fail Failed { reason: "{json.quote(code)} isn't a language code" }
   }
 
-  language
+  code
 }
 
 // C's gettext finds a formula anywhere in the header, even after a missing line break, while
@@ -147,24 +143,24 @@ fn formula_of(catalog: Catalog) -> Formula {
   stated
 }
 
-fn survey_of(catalog: Catalog, language: Str, settings: Settings) -> Survey {
+fn survey_of(catalog: Catalog, code: Str, settings: Settings) -> Survey {
   old_rules = formula_of(catalog) catch e { fail Failed { reason: "Plural-Forms: {e.reason}" } }
-  survey_for(old_rules, language, settings)
+  survey_for(old_rules, code, settings)
 }
 
-pub fn survey_for(old_rules: Formula, language: Str, settings: Settings) -> Survey {
+pub fn survey_for(old_rules: Formula, code: Str, settings: Settings) -> Survey {
   claim if succeeds {
     result.formula == old_rules
-      and result.rules == settings.rules.for_language(language)
+      and result.rules == settings.rules.for_code(code)
       and result.limits == settings.limits
   }
 
-  new_rules = settings.rules.for_language(language)
-    else fail Failed { reason: "the rules file has nothing for {language}" }
+  new_rules = settings.rules.for_code(code)
+    else fail Failed { reason: "the rules file has nothing for {code}" }
 
   Survey.new(old_rules, new_rules, settings.limits) catch Undecided { count, overlap } {
     reason = if overlap is some(both) {
-      "the rules for {language} put count {count} in both {both.first.name} and {both.second.name}"
+      "the rules for {code} put count {count} in both {both.first.name} and {both.second.name}"
     } else {
       "Plural-Forms: at count {count}, the formula divides by zero or goes beyond nplurals"
     }
@@ -198,8 +194,8 @@ pub fn Job.report(self) -> List<Text> {
   var lines = List<Text>()
 
   // gettext went by the path, so a wrong header may have gone unnoticed until now.
-  if not @is_language_named {
-    lines.push("{@file_name}: its Language header says {@language}, so it goes to {@language}.json")
+  if not @is_code_named {
+    lines.push("{@file_name}: its Language header says {@code}, so it goes to {@code}.json")
   }
 
   if @survey is some(survey) { lines.push("{@file_name}: {correspondence(survey)}") }

@@ -2,14 +2,10 @@ import ./fixtures { rules_file }
 
 const plural_entry = `msgid "a" msgid_plural "b" msgstr[0] "x" msgstr[1] "y"`
 
-fn job(
-  header: Str,
-  entries: Str = plural_entry,
-  language: Text? = none,
-  path: Str = "x.po",
-) -> Job {
+fn job(header: Str, entries: Str = plural_entry, code: Text? = none, path: Str = "x.po") -> Job {
   limits = Limits { max_count: 100, max_exceptions: 1 }
-  settings = Settings { rules: rules.parse_file(rules_file), language, limits, options: Options {} }
+  settings = Settings { rules: rules.parse_file(rules_file), code, limits, options: Options {} }
+
   run(path, "msgid \"\" msgstr {json.quote(header)}\n{entries}", settings)
 }
 
@@ -25,7 +21,7 @@ test "the report has the correspondence, the problems and the totals" {
 }
 
 test "the user's language wins over the header's" {
-  expect job(each("", "Language: fr"), language: "en").language == "en"
+  expect job(each("", "Language: fr"), code: "en").code == "en"
 }
 
 test "the command line names the language that a catalog replaces, or else its report does" {
@@ -36,7 +32,7 @@ test "the command line names the language that a catalog replaces, or else its r
   path = (folders + [name + if name == "fr" { each(".po", "") } else { ".po" }]).join("/")
 
   // The rest of the report is as it is with --language, which never gives the warning.
-  var expected = job("Language: de", language: "fr", path: path).report()
+  var expected = job("Language: de", code: "fr", path: path).report()
   expect not expected.any(line => line.contains("Language header"))
   if not folders.has("fr") and name != "fr" {
     expected.insert(0, "{path}: its Language header says fr, so it goes to fr.json")

@@ -41,9 +41,9 @@ Options is cli.Cli {
 // Source text and the guide only go to their own two files.
 claim before io.save(path, contents, _) {
   any convert_all(options, settings) returned jobs {
-    (settings.template is some(app)
-        and (is_saved_as_source(path, contents, options.out.path(), app)
-          or is_saved_as_guide(path, contents, options.out.path(), app)))
+    (settings.template is some(template)
+        and (is_saved_as_source(path, contents, options.out.path(), template)
+          or is_saved_as_guide(path, contents, options.out.path(), template)))
       or any job in jobs {
         is_saved_as(path, contents, options.out.path(), job, job.conversion.approved + job.filled())
           or is_saved_as(
@@ -60,8 +60,9 @@ claim before io.save(path, contents, _) {
 // With a template, one call works in every language.
 claim before io.save(_, _, _) {
   any convert_all(_, settings) returned jobs {
-    settings.template is not some(app) or every job in jobs {
-      job.conversion.follows(app) and every filled in job.filled() { app.describes(filled) }
+    settings.template is not some(template) or every job in jobs {
+      job.conversion.follows(template)
+        and every filled in job.filled() { template.describes(filled) }
     }
   }
 }
@@ -93,28 +94,28 @@ spec fn is_saved_as(
   path == catalog_path(folder, job) and conversion.is_file_of(contents, messages)
 }
 
-spec fn is_saved_as_source(path: Path, contents: [u8], out: Path, app: Template) -> Bool {
-  path == messages_path(out) and conversion.is_file_of(contents, app.messages)
+spec fn is_saved_as_source(path: Path, contents: [u8], out: Path, template: Template) -> Bool {
+  path == messages_path(out) and conversion.is_file_of(contents, template.messages)
 }
 
-spec fn is_saved_as_guide(path: Path, contents: [u8], out: Path, app: Template) -> Bool {
-  path == guide_path(out) and json.means(contents, app.guide)
+spec fn is_saved_as_guide(path: Path, contents: [u8], out: Path, template: Template) -> Bool {
+  path == guide_path(out) and json.means(contents, template.guide)
 }
 
 type Failure = bad_input(Text) | write_failed(Text)
 
 fn read_settings(options: Options) -> Settings {
-  source = io.read(options.rules.path()) catch e { fail Failure.bad_input("{e}") }
+  bytes = io.read(options.rules.path()) catch e { fail Failure.bad_input("{e}") }
   message_options = message.Options {
     unflagged: options.unflagged,
     guess_count: options.guess_count,
   }
 
   Settings {
-    rules: rules.parse_file(source) catch e {
+    rules: rules.parse_file(bytes) catch e {
       fail Failure.bad_input("{options.rules.text()}: {e.reason}")
     },
-    language: options.language,
+    code: options.language,
     limits: Limits { max_count: options.max_count, max_exceptions: options.max_exceptions },
     options: message_options,
     template: if options.template is some(file) {
@@ -146,9 +147,12 @@ fn convert_all(options: Options, settings: Settings) -> List<Job> {
     }
   }
 
-  claim if succeeds and settings.template is some(app) and app.options == settings.options {
+  claim if succeeds
+      and settings.template is some(template)
+      and template.options == settings.options {
     every job in result {
-      job.conversion.follows(app) and every filled in job.filled() { app.describes(filled) }
+      job.conversion.follows(template)
+        and every filled in job.filled() { template.describes(filled) }
     }
   }
 
@@ -182,9 +186,9 @@ fn convert_all(options: Options, settings: Settings) -> List<Job> {
     }
 
     // Some disks ignore the case of a file's name.
-    if jobs.first_where(done => done.language.equals_no_case_ascii(next.language)) is some(rival) {
+    if jobs.first_where(done => done.code.equals_no_case_ascii(next.code)) is some(rival) {
       fail Failure.bad_input(
-        "{rival.file_name} and {next.file_name} are both for {next.language}; give each its own --out"
+        "{rival.file_name} and {next.file_name} are both for {next.code}; give each its own --out"
       )
     }
 
@@ -234,7 +238,7 @@ fn fill_varieties(edit jobs: List<Job>, settings: Settings) {
 
 fn drafts_folder(out: Path) -> Path { "{out}/drafts" }
 
-fn catalog_path(folder: Path, job: Job) -> Path { "{folder}/{job.language}.json" }
+fn catalog_path(folder: Path, job: Job) -> Path { "{folder}/{job.code}.json" }
 
 fn source_folder(out: Path) -> Path { "{out}/source" }
 
@@ -301,7 +305,7 @@ fn check_apart(input: cli.File, output: Path) {
 }
 
 // Each file is written even if it's empty, so that nothing from an earlier run is left in it.
-fn save_all(jobs: [Job], source: Template?, options: Options) {
+fn save_all(jobs: [Job], settings: Settings, options: Options) {
   claim if succeeds {
     every job in jobs {
       (any io.save(path, contents, _) returned _ {
@@ -313,12 +317,12 @@ fn save_all(jobs: [Job], source: Template?, options: Options) {
     }
   }
 
-  claim if succeeds and source is some(app) {
+  claim if succeeds and settings.template is some(template) {
     (any io.save(path, contents, _) returned _ {
-      is_saved_as_source(path, contents, options.out.path(), app)
+      is_saved_as_source(path, contents, options.out.path(), template)
     })
       and any io.save(path, contents, _) returned _ {
-        is_saved_as_guide(path, contents, options.out.path(), app)
+        is_saved_as_guide(path, contents, options.out.path(), template)
       }
   }
 
@@ -327,14 +331,14 @@ fn save_all(jobs: [Job], source: Template?, options: Options) {
 
   out = options.out.path()
   io.make_folders(drafts_folder(out))
-  if source is not none { io.make_folders(source_folder(out)) }
+  if settings.template is not none { io.make_folders(source_folder(out)) }
 
   // A path such as new/.. only leads somewhere once its folders exist.
   check_outputs(jobs, options)
-  if source is some(app) {
+  if settings.template is some(template) {
     check_source_outputs(options)
-    io.save(messages_path(out), conversion.to_json(app.messages))
-    io.save(guide_path(out), app.guide_json())
+    io.save(messages_path(out), conversion.to_json(template.messages))
+    io.save(guide_path(out), template.guide_json())
   }
 
   for job in jobs {
@@ -347,24 +351,25 @@ fn save_all(jobs: [Job], source: Template?, options: Options) {
 fn run(options: Options) -> Bool {
   claim if succeeds {
     any convert_all(_, settings) returned jobs {
-      (any save_all(saved, source, _) returned _ {
-        identical(saved, jobs) and identical(source, settings.template)
+      (any save_all(saved, given, _) returned _ {
+        identical(saved, jobs) and identical(given, settings)
       })
         and result
-          == ((settings.template is not some(app) or app.problems.size == 0) and every job in jobs {
-            job.conversion.problems.size == 0
-              and every filling in job.fillings { filling.conversion.problems.size == 0 }
-          })
+          == ((settings.template is not some(template) or template.problems.size == 0)
+            and every job in jobs {
+              job.conversion.problems.size == 0
+                and every filling in job.fillings { filling.conversion.problems.size == 0 }
+            })
     }
   }
 
   settings = read_settings(options)
   jobs = convert_all(options, settings)
-  save_all(jobs, settings.template, options) catch io.Error(e) { fail Failure.write_failed("{e}") }
-  if settings.template is some(app) { print_report(app.report()) }
+  save_all(jobs, settings, options) catch io.Error(e) { fail Failure.write_failed("{e}") }
+  if settings.template is some(template) { print_report(template.report()) }
   for job in jobs { print_report(job.report()) }
 
-  (settings.template is not some(app) or app.problems.is_empty())
+  (settings.template is not some(template) or template.problems.is_empty())
     and jobs.all(job => job.is_complete())
 }
 

@@ -59,7 +59,7 @@ const row_categories: [Category; 3] = [:one, :few, :other]
 // Gives count i the form and the category of rows[i].
 fn survey_of_rows(rows: [Row], max_exceptions: Size) -> Survey {
   file = rules.parse_file(drawn.rules_for(rows))
-  conditions = file.for_language("xx") else panic("it was just written")
+  conditions = file.for_code("xx") else panic("it was just written")
   Survey.new(formula.parse(drawn.header_for(rows)), conditions, Limits {
     max_count: rows.size - 1,
     max_exceptions,

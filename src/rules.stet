@@ -2,13 +2,14 @@
 // for each language.
 import json
 import ./condition { Condition }
+import ./language_code
 
 pub type Category = zero | one | two | few | many | other
 
 // One language's conditions. `other` has none, and takes the counts that are left.
 pub type Rules { conditions: List<(Category, Condition)> }
 
-pub type RulesFile { by_language: Map<Text, Rules> }
+pub type RulesFile { by_tag: Map<Text, Rules> }
 
 pub data Invalid { reason: Text }
 
@@ -16,10 +17,10 @@ pub data Invalid { reason: Text }
 pub data Overlap { first: Category, second: Category }
 
 // Reads {"de": {"one": "n = 1"}}, or CLDR's plurals.json, which has the same inside a wrapper.
-pub fn parse_file(source: [u8]) -> RulesFile {
-  var by_language = Map<Text, Rules>()
+pub fn parse_file(bytes: [u8]) -> RulesFile {
+  var by_tag = Map<Text, Rules>()
   {
-    document = json.parse(source)
+    document = json.parse(bytes)
     root = document.root()
     languages = if root.get("supplemental") is some(cldr) {
       cldr.at("plurals-type-cardinal")
@@ -27,23 +28,24 @@ pub fn parse_file(source: [u8]) -> RulesFile {
       root
     }
 
-    for language in languages.entries() {
-      tag = comparable_tag(language.name)
-      if by_language.has(tag) { fail Invalid { reason: "{language.name} is listed twice" } }
-      by_language[tag] = parse_rules(language.name, language.value)
+    for member in languages.entries() {
+      tag = language_code.comparable_tag(member.name)
+      if by_tag.has(tag) { fail Invalid { reason: "{member.name} is listed twice" } }
+      by_tag[tag] = parse_rules(member.name, member.value)
     }
   } catch json.Error(error) {
     fail Invalid { reason: "{error}" }
   }
 
-  RulesFile { by_language }
+  RulesFile { by_tag }
 }
 
-// Falls back from a variety to its language, as from pt_BR to pt, or from sr@latin to sr.
-pub fn RulesFile.for_language(self, language: Str) -> Rules? {
-  var tag = comparable_tag(language)
+// Drops the code's parts from the end until it finds rules, as from pt_BR to pt. That isn't meant
+// to be the order of `language_code.fallbacks_of`, and language_code.stet says why.
+pub fn RulesFile.for_code(self, code: Str) -> Rules? {
+  var tag = language_code.comparable_tag(code)
   loop {
-    if @by_language.get(tag) is some(rules) { return rules }
+    if @by_tag.get(tag) is some(rules) { return rules }
     tag.truncate(try tag.find_last('-'))
   }
 }
@@ -59,15 +61,10 @@ pub fn Rules.category_for(self, count: Size) -> Category {
   found
 }
 
-// Turns a locale such as sr_RS.UTF-8@latin into sr-rs-latin.
-fn comparable_tag(language: Str) -> Text {
-  language.split('@').map(part => "{part.cut('.').0}").join("-").lower_ascii().replace("_", "-")
-}
-
-fn parse_rules(language: Str, node: json.Node) -> Rules {
+fn parse_rules(code: Str, node: json.Node) -> Rules {
   var conditions = List<(Category, Condition)>()
   for member in node.entries() {
-    place = "{language}, {member.name}"
+    place = "{code}, {member.name}"
     category = Category.from_name(member.name.trim_prefix("pluralRule-count-"))
       else fail Invalid { reason: "{place}: a category is zero, one, two, few, many or other" }
 

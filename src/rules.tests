@@ -1,5 +1,5 @@
-fn category(file: Str, language: Str, count: Size) -> Category? {
-  (try parse_file(file).for_language(language)).category_for(count)
+fn category(file: Str, code: Str, count: Size) -> Category? {
+  (try parse_file(file).for_code(code)).category_for(count)
 }
 
 test "a count gets the category whose condition holds, or else other" {
@@ -22,6 +22,12 @@ test "a variety uses its own rules, or else its language's" {
   expect category(file, each("pt_PT", "PT-pt", "pt_PT@old"), 0) == :other
   expect category(file, each("pt", "pt_BR", "pt@old"), 0) == :one
   expect category(file, each("p", "ptx", "de_PT", ""), 0) is none
+}
+
+test "a variety doesn't use the rules of its language with the same @ ending" {
+  file = `{"sr": {"one": "n = 1"}, "sr@latin": {"one": "n = 2"}}`
+  expect category(file, "sr@latin", 2) == :one
+  expect category(file, "sr_RS@latin", 1) == :one
 }
 
 test "a charset in the language doesn't hide the variety" {

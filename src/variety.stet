@@ -3,12 +3,11 @@ import ./conversion { Conversion, Message }
 import ./job { Job, Settings }
 import ./po { Entry }
 import ./survey { Survey }
+import ./language_code
 
 // What a variety gets from the catalog with this name. There's only a survey if that includes a
 // plural message.
 pub data Filling { file_name: Text, survey: Survey?, conversion: Conversion }
-
-const separators = ascii_set("_-@.")
 
 // There's a filling from each of the variety's fallbacks that's among the jobs, in their order.
 pub spec fn are_fillings_for(
@@ -18,14 +17,10 @@ pub spec fn are_fillings_for(
   settings: Settings,
 ) -> Bool {
   opaque
-  fallbacks = fallbacks_among(jobs, variety.language)
+  fallbacks = fallbacks_among(jobs, variety.code)
   fillings.size == fallbacks.size and every at, made in fillings {
     made.is_made_from(variety, fallbacks[..at], fallbacks[at], settings)
   }
-}
-
-spec fn is_language_of(language: [u8], code: [u8]) -> Bool {
-  code.find_where(byte => byte is '_' | '-' | '@' | '.') is some(end) and language == code[..end]
 }
 
 // Each gap is filled or listed, and nothing else is. It's worded by the fallback's formula, for the
@@ -44,7 +39,7 @@ spec fn Filling.is_made_from(
     and if @survey is some(survey) {
       fallback.survey is some(own)
         and survey.formula == own.formula
-        and survey.rules == settings.rules.for_language(variety.language)
+        and survey.rules == settings.rules.for_code(variety.code)
         and survey.limits == settings.limits
     } else {
       every entry in gaps {
@@ -56,9 +51,9 @@ spec fn Filling.is_made_from(
 // It covers up none of the variety's approved translations, and needs no call but the guide's.
 pub spec fn Filling.is_harmless_to(self, variety: Job, settings: Settings) -> Bool {
   (every filled in @conversion.approved { not po.approves(variety.entries, filled.key) })
-    and (settings.template is not some(app)
-      or app.options != settings.options
-      or @conversion.follows(app))
+    and (settings.template is not some(template)
+      or template.options != settings.options
+      or @conversion.follows(template))
 }
 
 // Each filled message is one that the fallback translates, and that gettext found nowhere earlier.
@@ -95,7 +90,7 @@ pub fn fillings_for(variety: Job, jobs: [Job], settings: Settings) -> List<Filli
     }
   }
 
-  fallbacks = fallbacks_among(jobs, variety.language)
+  fallbacks = fallbacks_among(jobs, variety.code)
   var fillings = List<Filling>()
   for at, fallback in fallbacks {
     invariant fillings.size == at
@@ -112,44 +107,11 @@ fn fallbacks_among(jobs: [Job], code: Str) -> List<read Job> {
     any other in jobs { identical(other, found) }
   }
 
-  claim result.map(found => found.language)
-    == fallbacks_of(code).filter(wanted => jobs.any(other => other.language == wanted))
+  claim result.map(found => found.code)
+    == language_code.fallbacks_of(code).filter(wanted => jobs.any(other => other.code == wanted))
 
-  fallbacks_of(code).filter_map(wanted => jobs.first_where(other => other.language == wanted))
-}
-
-// Returns the codes that gettext tried after this one, in order.
-fn fallbacks_of(code: Str) -> List<Text> {
-  // The last is the variety's language, and with no @ it's the only one.
-  claim every language: Text {
-    is_language_of(language, code) == (result.last() == language)
-  }
-
-  claim code.bytes.has('@') or result.size <= 1
-
-  // Any before it are the language with the code's ending, and then the code without that.
-  claim if result.last() is some(language) and code.bytes.find('@') is some(at) {
-    if at == language.size {
-      result.size == 1
-    } else {
-      result.size == 3
-        and result[0].bytes == language.bytes + code.bytes[at..]
-        and result[1].bytes == code.bytes[..at]
-    }
-  }
-
-  language = language_of(code) else return []
-  match code.cut('@') {
-    (start, some(ending)) if start != language => ["{language}@{ending}", start, language]
-    else => [language]
-  }
-}
-
-// It's none for a code that isn't a variety's.
-fn language_of(code: Str) -> Str? {
-  claim every language: Text { is_language_of(language, code) == (result == language) }
-
-  code[..try code.find_in(separators)]
+  language_code.fallbacks_of(code)
+    .filter_map(wanted => jobs.first_where(other => other.code == wanted))
 }
 
 // The messages are converted again and not copied. gettext picked their forms by the fallback's
@@ -162,7 +124,7 @@ fn fill(variety: Job, earlier: [read Job], fallback: Job, settings: Settings) ->
   gaps = gaps_in(variety, earlier, fallback)
   survey: Survey? = if conversion.needs_survey(gaps) {
     own = fallback.survey else panic("a catalog with plural messages has a survey")
-    job.survey_for(own.formula, variety.language, settings)
+    job.survey_for(own.formula, variety.code, settings)
   } else {
     none
   }

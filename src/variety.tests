@@ -16,7 +16,7 @@ const rules_file = """
 fn settings() -> Settings {
   Settings {
     rules: rules.parse_file(rules_file),
-    language: none,
+    code: none,
     limits: Limits { max_count: 100, max_exceptions: 1 },
     options: Options {},
     fills_varieties: true,
@@ -26,12 +26,6 @@ fn settings() -> Settings {
 fn job_for(code: Str, entries: Str, formula: Str = "n != 1") -> Job {
   header = "Language: {code}\\nPlural-Forms: nplurals=2; plural={formula};"
   job.run("{code}.po", "msgid \"\" msgstr \"{header}\"\n{entries}", settings())
-}
-
-test "a variety's language is its code up to the first separator" {
-  expect language_of(each("de_AT", "de-CH", "de@euro", "de.UTF-8", "de_AT.UTF-8@euro", "de_"))
-    == "de"
-  expect language_of(each("de", "deu", "de1996")) is none
 }
 
 const open = `msgid "Open" msgstr "Öffnen"`
@@ -71,13 +65,6 @@ test "only the language's approved messages can fill a gap" {
     "#, c-format\n" + `msgid "Open" msgstr "%5d"`,
   )
   expect gap_count("", unapproved) == 0
-}
-
-test "only a code with an @ ending falls back on more than its language" {
-  expect fallbacks_of("sr_RS@latin") == ["sr@latin", "sr_RS", "sr"]
-  expect fallbacks_of("sr-RS.UTF-8@a_b@c") == ["sr@a_b@c", "sr-RS.UTF-8", "sr"]
-  expect fallbacks_of(each("sr@latin", "sr@a_b@c", "sr@", "sr_RS", "sr_Latn_RS.UTF-8")) == ["sr"]
-  expect fallbacks_of("sr").is_empty()
 }
 
 fn filled_from(variety: Job, jobs: [Job]) -> List<Text> {
