@@ -9,16 +9,8 @@ import ./rules { RulesFile }
 import ./survey { Limits, Survey, Undecided }
 import ./template { Template }
 import ./variety { Filling }
-
-pub data Settings {
-  rules: RulesFile,
-  // Overrides the catalog's Language header.
-  code: Text?,
-  limits: Limits,
-  options: Options,
-  template: Template? = none,
-  fills_varieties: Bool = false,
-}
+import ./settings
+import ./header
 
 pub data Job {
   file_name: Text,
@@ -36,7 +28,7 @@ pub data Job {
 // A mistake that keeps the whole catalog from being converted.
 pub data Failed { reason: Text }
 
-pub fn run(file_name: Str, bytes: [u8], settings: Settings) -> Job {
+pub fn run(file_name: Str, bytes: [u8], settings: settings.Settings) -> Job {
   claim if succeeds {
     po.parse(bytes) returns catalog
       and result.conversion.is_made_from(
@@ -97,7 +89,7 @@ pub fn run(file_name: Str, bytes: [u8], settings: Settings) -> Job {
 // As both po/de.po and locale/de/LC_MESSAGES/app.po do for de.
 fn names_code(path: Str, code: Str) -> Bool { path.trim_suffix(".po").split('/').has(code) }
 
-fn code_of(catalog: Catalog, settings: Settings) -> Text {
+fn code_of(catalog: Catalog, settings: settings.Settings) -> Text {
   code: Text = if settings.code is some(given) {
     given
   } else {
@@ -112,43 +104,15 @@ fn code_of(catalog: Catalog, settings: Settings) -> Text {
   code
 }
 
-// C's gettext finds a formula anywhere in the header, even after a missing line break, while
-// Python's would use the default. So there's no telling what such a catalog showed.
-fn plural_forms(catalog: Catalog) -> Text {
-  if catalog.field("Plural-Forms") is some(field) { return field }
-  if catalog.header.contains("nplurals=") and catalog.header.contains("plural=") {
-    fail formula.Invalid { reason: "the header has a formula, but no line begins with this name" }
+fn survey_of(catalog: Catalog, code: Str, settings: settings.Settings) -> Survey {
+  old_rules = header.formula_of(catalog) catch e {
+    fail Failed { reason: "Plural-Forms: {e.reason}" }
   }
 
-  formula.default_header
-}
-
-// Libraries look for the formula in different ways, so each has to find the same one.
-fn formula_of(catalog: Catalog) -> Formula {
-  stated = formula.parse(plural_forms(catalog))
-  for field in catalog.fields("Plural-Forms") {
-    // Python's takes the last line, but can't load the catalog at all if that one is broken.
-    other = formula.parse(field) catch formula.Invalid(_) { continue }
-    if other != stated {
-      fail formula.Invalid { reason: "the header has two different formulas" }
-    }
-  }
-
-  if (formula.found_by_c(catalog.header) else formula.parse(formula.default_header)) != stated {
-    fail formula.Invalid {
-      reason: "C's gettext wouldn't use this formula; write it just once, as nplurals=N; plural=FORMULA;",
-    }
-  }
-
-  stated
-}
-
-fn survey_of(catalog: Catalog, code: Str, settings: Settings) -> Survey {
-  old_rules = formula_of(catalog) catch e { fail Failed { reason: "Plural-Forms: {e.reason}" } }
   survey_for(old_rules, code, settings)
 }
 
-pub fn survey_for(old_rules: Formula, code: Str, settings: Settings) -> Survey {
+pub fn survey_for(old_rules: Formula, code: Str, settings: settings.Settings) -> Survey {
   claim if succeeds {
     result.formula == old_rules
       and result.rules == settings.rules.for_code(code)

@@ -1,10 +1,16 @@
 import ./fixtures { rules_file }
+import ./settings
 
 const plural_entry = `msgid "a" msgid_plural "b" msgstr[0] "x" msgstr[1] "y"`
 
 fn job(header: Str, entries: Str = plural_entry, code: Text? = none, path: Str = "x.po") -> Job {
   limits = Limits { max_count: 100, max_exceptions: 1 }
-  settings = Settings { rules: rules.parse_file(rules_file), code, limits, options: Options {} }
+  settings = settings.Settings {
+    rules: rules.parse_file(rules_file),
+    code,
+    limits,
+    options: Options {},
+  }
 
   run(path, "msgid \"\" msgstr {json.quote(header)}\n{entries}", settings)
 }

@@ -5,7 +5,7 @@ import json
 import printf
 import system
 import ./conversion { Message }
-import ./job { Job, Settings }
+import ./job { Job }
 import ./message
 import ./po
 import ./rules
@@ -13,6 +13,7 @@ import ./survey { Limits }
 import ./syntax { Syntax }
 import ./template { Template }
 import ./variety { Filling }
+import ./settings
 
 // Converts gettext PO catalogs into JSON catalogs of ICU messages, and lists what it leaves out.
 data Options {
@@ -104,14 +105,14 @@ spec fn is_saved_as_guide(path: Path, contents: [u8], out: Path, template: Templ
 
 type Failure = bad_input(Text) | write_failed(Text)
 
-fn read_settings(options: Options) -> Settings {
+fn read_settings(options: Options) -> settings.Settings {
   bytes = io.read(options.rules.path()) catch e { fail Failure.bad_input("{e}") }
   message_options = message.Options {
     unflagged: options.unflagged,
     guess_count: options.guess_count,
   }
 
-  Settings {
+  settings.Settings {
     rules: rules.parse_file(bytes) catch e {
       fail Failure.bad_input("{options.rules.text()}: {e.reason}")
     },
@@ -134,7 +135,7 @@ fn read_template(file: cli.File, options: message.Options) -> Template {
   }
 }
 
-fn convert_all(options: Options, settings: Settings) -> List<Job> {
+fn convert_all(options: Options, settings: settings.Settings) -> List<Job> {
   // Each catalog has a job, which was made from the bytes in its file. Filling changes no other
   // part.
   claim if succeeds {
@@ -209,7 +210,7 @@ fn convert_all(options: Options, settings: Settings) -> List<Job> {
   jobs
 }
 
-fn fill_varieties(edit jobs: List<Job>, settings: Settings) {
+fn fill_varieties(edit jobs: List<Job>, settings: settings.Settings) {
   claim jobs.size == (old jobs).size and every at, job in jobs {
     identical(job, Job { ..(old jobs)[at], fillings: job.fillings })
   }
@@ -305,7 +306,7 @@ fn check_apart(input: cli.File, output: Path) {
 }
 
 // Each file is written even if it's empty, so that nothing from an earlier run is left in it.
-fn save_all(jobs: [Job], settings: Settings, options: Options) {
+fn save_all(jobs: [Job], settings: settings.Settings, options: Options) {
   claim if succeeds {
     every job in jobs {
       (any io.save(path, contents, _) returned _ {

@@ -1,6 +1,7 @@
 import ./message { Options }
 import ./rules
 import ./survey { Limits }
+import ./settings
 
 const rules_file = """
   \{
@@ -13,8 +14,8 @@ const rules_file = """
   }
   """
 
-fn settings() -> Settings {
-  Settings {
+fn settings() -> settings.Settings {
+  settings.Settings {
     rules: rules.parse_file(rules_file),
     code: none,
     limits: Limits { max_count: 100, max_exceptions: 1 },
