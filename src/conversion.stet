@@ -17,12 +17,6 @@ pub type Conversion {
 
 type Outcome = converted(Message) | refused(reason: Text)
 
-pub fn Problem.report(self, file_name: Str) -> Text {
-  kind = if @entry.is_draft() { "draft " } else { "" }
-  context = if @entry.context is some(text) { " (context {json.quote(text)})" } else { "" }
-  "{file_name}:{@entry.line}: left out {kind}{json.quote(@entry.source)}{context}: {@reason}"
-}
-
 pub spec fn Conversion.is_made_from(
   self,
   entries: [Entry],

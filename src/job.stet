@@ -2,15 +2,12 @@
 import json
 import ./conversion { Conversion, Message }
 import ./formula { Formula }
-import ./language_code
-import ./message { Options }
-import ./po { Catalog, Entry }
-import ./rules { RulesFile }
-import ./survey { Limits, Survey, Undecided }
-import ./template { Template }
-import ./variety { Filling }
-import ./settings
 import ./header
+import ./language_code
+import ./po { Catalog, Entry }
+import ./settings { Settings }
+import ./survey { Survey, Undecided }
+import ./variety { Filling }
 
 pub data Job {
   file_name: Text,
@@ -28,7 +25,7 @@ pub data Job {
 // A mistake that keeps the whole catalog from being converted.
 pub data Failed { reason: Text }
 
-pub fn run(file_name: Str, bytes: [u8], settings: settings.Settings) -> Job {
+pub fn run(file_name: Str, bytes: [u8], settings: Settings) -> Job {
   claim if succeeds {
     po.parse(bytes) returns catalog
       and result.conversion.is_made_from(
@@ -89,7 +86,7 @@ pub fn run(file_name: Str, bytes: [u8], settings: settings.Settings) -> Job {
 // As both po/de.po and locale/de/LC_MESSAGES/app.po do for de.
 fn names_code(path: Str, code: Str) -> Bool { path.trim_suffix(".po").split('/').has(code) }
 
-fn code_of(catalog: Catalog, settings: settings.Settings) -> Text {
+fn code_of(catalog: Catalog, settings: Settings) -> Text {
   code: Text = if settings.code is some(given) {
     given
   } else {
@@ -104,7 +101,7 @@ fn code_of(catalog: Catalog, settings: settings.Settings) -> Text {
   code
 }
 
-fn survey_of(catalog: Catalog, code: Str, settings: settings.Settings) -> Survey {
+fn survey_of(catalog: Catalog, code: Str, settings: Settings) -> Survey {
   old_rules = header.formula_of(catalog) catch e {
     fail Failed { reason: "Plural-Forms: {e.reason}" }
   }
@@ -112,7 +109,7 @@ fn survey_of(catalog: Catalog, code: Str, settings: settings.Settings) -> Survey
   survey_for(old_rules, code, settings)
 }
 
-pub fn survey_for(old_rules: Formula, code: Str, settings: settings.Settings) -> Survey {
+pub fn survey_for(old_rules: Formula, code: Str, settings: Settings) -> Survey {
   claim if succeeds {
     result.formula == old_rules
       and result.rules == settings.rules.for_code(code)
@@ -151,46 +148,4 @@ pub fn Job.approved_json(self) -> Text {
 pub fn Job.is_complete(self) -> Bool {
   @conversion.problems.is_empty()
     and @fillings.all(filling => filling.conversion.problems.is_empty())
-}
-
-// Says how the forms line up with the categories, lists what was left out, and gives the totals.
-pub fn Job.report(self) -> List<Text> {
-  var lines = List<Text>()
-
-  // gettext went by the path, so a wrong header may have gone unnoticed until now.
-  if not @is_code_named {
-    lines.push("{@file_name}: its Language header says {@code}, so it goes to {@code}.json")
-  }
-
-  if @survey is some(survey) { lines.push("{@file_name}: {correspondence(survey)}") }
-  for problem in @conversion.problems { lines.push(problem.report(@file_name)) }
-  for filling in @fillings {
-    for problem in filling.conversion.problems {
-      lines.push("{@file_name}: filling from {problem.report(filling.file_name)}")
-    }
-  }
-
-  drafts = @conversion.drafts.size.with_noun("draft", "drafts")
-  lines.push(
-    "{@file_name}: {@conversion.approved.size} approved, {drafts}, "
-      + "{@conversion.untranslated} untranslated, {@conversion.problems.size} left out"
-  )
-
-  for filling in @fillings {
-    lines.push("{@file_name}: {filling.conversion.approved.size} filled from {filling.file_name}")
-  }
-
-  lines
-}
-
-fn correspondence(survey: Survey) -> Text {
-  var matches = List<Text>()
-  for category in rules.Category.all {
-    forms = survey.groups.keys().filter(pick => pick.category == category).map(pick => pick.form)
-    if not forms.is_empty() {
-      matches.push("{category.name} is form {forms.sorted().map(form => "{form}").join(" or ")}")
-    }
-  }
-
-  "for counts 0 to {survey.limits.max_count}, {matches.join(", ")}"
 }

@@ -8,12 +8,13 @@ import ./conversion { Message }
 import ./job { Job }
 import ./message
 import ./po
+import ./report
 import ./rules
+import ./settings { Settings }
 import ./survey { Limits }
 import ./syntax { Syntax }
 import ./template { Template }
 import ./variety { Filling }
-import ./settings
 
 // Converts gettext PO catalogs into JSON catalogs of ICU messages, and lists what it leaves out.
 data Options {
@@ -105,14 +106,14 @@ spec fn is_saved_as_guide(path: Path, contents: [u8], out: Path, template: Templ
 
 type Failure = bad_input(Text) | write_failed(Text)
 
-fn read_settings(options: Options) -> settings.Settings {
+fn read_settings(options: Options) -> Settings {
   bytes = io.read(options.rules.path()) catch e { fail Failure.bad_input("{e}") }
   message_options = message.Options {
     unflagged: options.unflagged,
     guess_count: options.guess_count,
   }
 
-  settings.Settings {
+  Settings {
     rules: rules.parse_file(bytes) catch e {
       fail Failure.bad_input("{options.rules.text()}: {e.reason}")
     },
@@ -135,7 +136,7 @@ fn read_template(file: cli.File, options: message.Options) -> Template {
   }
 }
 
-fn convert_all(options: Options, settings: settings.Settings) -> List<Job> {
+fn convert_all(options: Options, settings: Settings) -> List<Job> {
   // Each catalog has a job, which was made from the bytes in its file. Filling changes no other
   // part.
   claim if succeeds {
@@ -210,7 +211,7 @@ fn convert_all(options: Options, settings: settings.Settings) -> List<Job> {
   jobs
 }
 
-fn fill_varieties(edit jobs: List<Job>, settings: settings.Settings) {
+fn fill_varieties(edit jobs: List<Job>, settings: Settings) {
   claim jobs.size == (old jobs).size and every at, job in jobs {
     identical(job, Job { ..(old jobs)[at], fillings: job.fillings })
   }
@@ -306,7 +307,7 @@ fn check_apart(input: cli.File, output: Path) {
 }
 
 // Each file is written even if it's empty, so that nothing from an earlier run is left in it.
-fn save_all(jobs: [Job], settings: settings.Settings, options: Options) {
+fn save_all(jobs: [Job], settings: Settings, options: Options) {
   claim if succeeds {
     every job in jobs {
       (any io.save(path, contents, _) returned _ {
@@ -367,8 +368,8 @@ fn run(options: Options) -> Bool {
   settings = read_settings(options)
   jobs = convert_all(options, settings)
   save_all(jobs, settings, options) catch io.Error(e) { fail Failure.write_failed("{e}") }
-  if settings.template is some(template) { print_report(template.report()) }
-  for job in jobs { print_report(job.report()) }
+  if settings.template is some(template) { print_report(report.for_template(template)) }
+  for job in jobs { print_report(report.for_job(job, job.fillings)) }
 
   (settings.template is not some(template) or template.problems.is_empty())
     and jobs.all(job => job.is_complete())

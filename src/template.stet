@@ -104,8 +104,7 @@ fn Template.add(edit self, entry: Entry) {
     message.convert_source(entry, @options),
     message.call_of(entry, @options),
   ) catch Unfaithful { reason } {
-    // Without its flags, it isn't reported as a draft.
-    @problems.push(Problem { entry: Entry { ..entry, flags: [] }, reason })
+    @problems.push(Problem { entry, reason })
     return
   }
 
@@ -145,12 +144,4 @@ pub fn Template.guide_json(self) -> Text {
   claim json.means(result, @guide)
 
   json.pretty(json.encode(@guide)) + "\n"
-}
-
-// Lists what was left out, and gives the totals.
-pub fn Template.report(self) -> List<Text> {
-  var lines = @problems.map(problem => problem.report(@file_name))
-  written = @messages.size.with_noun("source message", "source messages")
-  lines.push("{@file_name}: {written}, {@problems.size} left out")
-  lines
 }

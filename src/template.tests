@@ -1,3 +1,5 @@
+import ./report
+
 fn template(text: Str) -> Template { read("app.pot", text, Options {}) }
 
 test "each source message has a guide, under the usual key" {
@@ -20,7 +22,7 @@ test "each source message has a guide, under the usual key" {
       + `"notes": ["Shown under the list."], "places": ["list.c:12", "list.c:40"]},`
       + `"menu\u0004Quit": {"count": null, "arguments": {}, "notes": [], "places": []}}`
   )
-  expect converted.report() == ["app.pot: 2 source messages, 0 left out"]
+  expect report.for_template(converted) == ["app.pot: 2 source messages, 0 left out"]
 }
 
 test "a message that can't be converted is listed, and fuzzy flags mean nothing" {
@@ -33,7 +35,7 @@ test "a message that can't be converted is listed, and fuzzy flags mean nothing"
 
   expect converted.messages == [Message { key: "Open", text: "Open" }]
   expect converted.guide.keys() == ["Open"]
-  expect converted.report() == [
+  expect report.for_template(converted) == [
     `app.pot:2: left out "Code %x" (context "c"): the placeholder "%x" has no equivalent`,
     "app.pot: 1 source message, 1 left out",
   ]
@@ -58,6 +60,6 @@ test "neither a header nor an obsolete entry is a translation" {
     #~ msgid "a" msgstr "x"
     """)
 
-  expect converted.report() == ["app.pot: 0 source messages, 0 left out"]
+  expect report.for_template(converted) == ["app.pot: 0 source messages, 0 left out"]
   expect converted.guide_json() == "\{}\n"
 }

@@ -1,10 +1,10 @@
 // Fills the gaps in a variety's catalog, such as de_AT's, from its fallbacks, as gettext did.
 import ./conversion { Conversion, Message }
 import ./job { Job }
-import ./po { Entry }
-import ./survey { Survey }
 import ./language_code
-import ./settings
+import ./po { Entry }
+import ./settings { Settings }
+import ./survey { Survey }
 
 // What a variety gets from the catalog with this name. There's only a survey if that includes a
 // plural message.
@@ -15,7 +15,7 @@ pub spec fn are_fillings_for(
   fillings: [Filling],
   variety: Job,
   jobs: [Job],
-  settings: settings.Settings,
+  settings: Settings,
 ) -> Bool {
   opaque
   fallbacks = fallbacks_among(jobs, variety.code)
@@ -31,7 +31,7 @@ spec fn Filling.is_made_from(
   variety: Job,
   earlier: [read Job],
   fallback: Job,
-  settings: settings.Settings,
+  settings: Settings,
 ) -> Bool {
   opaque
   gaps = gaps_among(variety, earlier, fallback)
@@ -50,7 +50,7 @@ spec fn Filling.is_made_from(
 }
 
 // It covers up none of the variety's approved translations, and needs no call but the guide's.
-pub spec fn Filling.is_harmless_to(self, variety: Job, settings: settings.Settings) -> Bool {
+pub spec fn Filling.is_harmless_to(self, variety: Job, settings: Settings) -> Bool {
   (every filled in @conversion.approved { not po.approves(variety.entries, filled.key) })
     and (settings.template is not some(template)
       or template.options != settings.options
@@ -74,7 +74,7 @@ spec fn gaps_among(variety: Job, earlier: [read Job], fallback: Job) -> [Entry] 
 }
 
 // It's empty unless the job is for a variety that has a fallback among the jobs.
-pub fn fillings_for(variety: Job, jobs: [Job], settings: settings.Settings) -> List<Filling> {
+pub fn fillings_for(variety: Job, jobs: [Job], settings: Settings) -> List<Filling> {
   claim if succeeds { are_fillings_for(result, variety, jobs, settings) }
   claim if succeeds {
     every filling in result { filling.is_harmless_to(variety, settings) }
@@ -117,7 +117,7 @@ fn fallbacks_among(jobs: [Job], code: Str) -> List<read Job> {
 
 // The messages are converted again and not copied. gettext picked their forms by the fallback's
 // formula, but the new system will use the variety's conditions, and pt_PT's aren't pt's.
-fn fill(variety: Job, earlier: [read Job], fallback: Job, settings: settings.Settings) -> Filling {
+fn fill(variety: Job, earlier: [read Job], fallback: Job, settings: Settings) -> Filling {
   claim if succeeds { result.is_made_from(variety, earlier, fallback, settings) }
   claim if succeeds { result.is_harmless_to(variety, settings) }
   claim if succeeds { result.comes_first(earlier, fallback) }

@@ -1,7 +1,6 @@
 import ./message { Options }
 import ./rules
 import ./survey { Limits }
-import ./settings
 
 const rules_file = """
   \{
@@ -14,8 +13,8 @@ const rules_file = """
   }
   """
 
-fn settings() -> settings.Settings {
-  settings.Settings {
+fn settings() -> Settings {
+  Settings {
     rules: rules.parse_file(rules_file),
     code: none,
     limits: Limits { max_count: 100, max_exceptions: 1 },
