@@ -1,12 +1,9 @@
 // Converts a whole catalog, keeping approved messages, drafts and problems apart.
-import json
 import ./message { Options, Unfaithful }
+import ./new_catalog { Message, Problem }
 import ./po { Entry }
 import ./survey { Survey }
 import ./template { Template }
-
-pub data Message { key: Text, text: Text }
-pub data Problem { entry: Entry, reason: Text }
 
 pub type Conversion {
   pub readonly approved: List<Message>,
@@ -134,22 +131,6 @@ pub fn convert(
 
   if template is some(given) { conversion.untranslated = given.untranslated_in(entries) }
   conversion
-}
-
-// The file is a JSON object with all of these keys, and with nothing but these messages.
-pub spec fn is_file_of(file: [u8], messages: [Message]) -> Bool {
-  any catalog: Map<Text, Text> {
-    json.means(file, catalog)
-      and (every written in messages { catalog.has(written.key) })
-      and every key, text in catalog { messages.has(Message { key, text }) }
-  }
-}
-
-// Returns a new catalog's file.
-pub fn to_json(messages: [Message]) -> Text {
-  claim is_file_of(result, messages)
-
-  json.pretty(json.encode(Map.of(messages, message => (message.key, message.text)))) + "\n"
 }
 
 fn convert_entry(entry: Entry, survey: Survey?, options: Options, template: Template?) -> Outcome {

@@ -1,9 +1,10 @@
 // Takes one old catalog from its bytes to its converted messages.
 import json
-import ./conversion { Conversion, Message }
+import ./conversion { Conversion }
 import ./formula { Formula }
 import ./header
 import ./language_code
+import ./new_catalog { Message }
 import ./po { Catalog, Entry }
 import ./settings { Settings }
 import ./survey { Survey, Undecided }
@@ -136,10 +137,10 @@ pub spec fn Job.filled(self) -> [Message] {
 
 // Returns the approved file, with the catalog's own messages and then any that were filled in.
 pub fn Job.approved_json(self) -> Text {
-  claim conversion.is_file_of(result, @conversion.approved + @filled())
+  claim new_catalog.is_file_of(result, @conversion.approved + @filled())
 
-  if @fillings.is_empty() { return conversion.to_json(@conversion.approved) }
-  conversion.to_json(
+  if @fillings.is_empty() { return new_catalog.to_json(@conversion.approved) }
+  new_catalog.to_json(
     @conversion.approved + @fillings.flat_map(filling => filling.conversion.approved)
   )
 }

@@ -4,9 +4,9 @@ import io
 import json
 import printf
 import system
-import ./conversion { Message }
 import ./job { Job }
 import ./message
+import ./new_catalog { Message }
 import ./po
 import ./report
 import ./rules
@@ -93,11 +93,11 @@ spec fn is_saved_as(
   job: Job,
   messages: [Message],
 ) -> Bool {
-  path == catalog_path(folder, job) and conversion.is_file_of(contents, messages)
+  path == catalog_path(folder, job) and new_catalog.is_file_of(contents, messages)
 }
 
 spec fn is_saved_as_source(path: Path, contents: [u8], out: Path, template: Template) -> Bool {
-  path == messages_path(out) and conversion.is_file_of(contents, template.messages)
+  path == messages_path(out) and new_catalog.is_file_of(contents, template.messages)
 }
 
 spec fn is_saved_as_guide(path: Path, contents: [u8], out: Path, template: Template) -> Bool {
@@ -339,13 +339,13 @@ fn save_all(jobs: [Job], settings: Settings, options: Options) {
   check_outputs(jobs, options)
   if settings.template is some(template) {
     check_source_outputs(options)
-    io.save(messages_path(out), conversion.to_json(template.messages))
+    io.save(messages_path(out), new_catalog.to_json(template.messages))
     io.save(guide_path(out), template.guide_json())
   }
 
   for job in jobs {
     io.save(catalog_path(out, job), job.approved_json())
-    io.save(catalog_path(drafts_folder(out), job), conversion.to_json(job.conversion.drafts))
+    io.save(catalog_path(drafts_folder(out), job), new_catalog.to_json(job.conversion.drafts))
   }
 }
 

@@ -1,7 +1,8 @@
 // Words the report that a run prints.
 import json
-import ./conversion { Conversion, Problem }
+import ./conversion { Conversion }
 import ./job { Job }
+import ./new_catalog { Problem }
 import ./rules { Category }
 import ./survey { Survey }
 import ./template { Template }

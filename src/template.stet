@@ -1,7 +1,7 @@
 // Converts the app's gettext template into source messages, and a guide to calling them.
 import json { Json }
-import ./conversion { Message, Problem }
 import ./message { Call, Kind, Options, Unfaithful }
+import ./new_catalog { Message, Problem }
 import ./po { Entry }
 
 pub type Template {

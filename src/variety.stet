@@ -1,5 +1,5 @@
 // Fills the gaps in a variety's catalog, such as de_AT's, from its fallbacks, as gettext did.
-import ./conversion { Conversion, Message }
+import ./conversion { Conversion }
 import ./job { Job }
 import ./language_code
 import ./po { Entry }
