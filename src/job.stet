@@ -4,11 +4,9 @@ import ./conversion { Conversion }
 import ./formula { Formula }
 import ./header
 import ./language_code
-import ./new_catalog { Message }
 import ./po { Catalog, Entry }
 import ./settings { Settings }
 import ./survey { Survey, Undecided }
-import ./variety { Filling }
 
 pub data Job {
   file_name: Text,
@@ -18,9 +16,14 @@ pub data Job {
   // There's only a survey if the catalog has plural messages.
   survey: Survey?,
   conversion: Conversion,
-  // Only filling needs these, so they're dropped unless it's asked for.
-  entries: List<Entry>,
-  fillings: List<Filling> = [],
+  // Only filling needs the catalog's entries, so this is none unless that's asked for.
+  entries: List<Entry>?,
+}
+
+// Its entries were kept, and show that each of its approved messages is approved.
+pub spec fn Job.is_fillable(self) -> Bool {
+  @entries is some(entries)
+    and every approved in @conversion.approved { po.approves(entries, approved.key) }
 }
 
 // A mistake that keeps the whole catalog from being converted.
@@ -49,12 +52,9 @@ pub fn run(file_name: Str, bytes: [u8], settings: Settings) -> Job {
     }
   }
 
-  // It isn't filled yet, and has what filling needs.
-  claim if succeeds { result.fillings.size == 0 }
+  // It has what filling needs.
   claim if succeeds and settings.fills_varieties {
-    po.parse(bytes) returns catalog
-      and result.entries == catalog.entries
-      and every approved in result.conversion.approved { po.approves(result.entries, approved.key) }
+    po.parse(bytes) returns catalog and result.entries == catalog.entries and result.is_fillable()
   }
 
   // The survey has the catalog's formula, its language's rules and the user's limits.
@@ -79,7 +79,7 @@ pub fn run(file_name: Str, bytes: [u8], settings: Settings) -> Job {
   }
 
   converted = conversion.convert(catalog.entries, survey, settings.options, settings.template)
-  entries: List<Entry> = if settings.fills_varieties { take catalog.entries } else { [] }
+  entries: List<Entry>? = if settings.fills_varieties { take catalog.entries } else { none }
   is_code_named = settings.code is not none or names_code(file_name, code)
   Job { file_name, code, is_code_named, survey, conversion: converted, entries }
 }
@@ -129,24 +129,4 @@ pub fn survey_for(old_rules: Formula, code: Str, settings: Settings) -> Survey {
 
     fail Failed { reason }
   }
-}
-
-pub spec fn Job.filled(self) -> [Message] {
-  @fillings.flat_map(filling => filling.conversion.approved)
-}
-
-// Returns the approved file, with the catalog's own messages and then any that were filled in.
-pub fn Job.approved_json(self) -> Text {
-  claim new_catalog.is_file_of(result, @conversion.approved + @filled())
-
-  if @fillings.is_empty() { return new_catalog.to_json(@conversion.approved) }
-  new_catalog.to_json(
-    @conversion.approved + @fillings.flat_map(filling => filling.conversion.approved)
-  )
-}
-
-// Nothing was left out, of its own catalog or of what was to be filled in.
-pub fn Job.is_complete(self) -> Bool {
-  @conversion.problems.is_empty()
-    and @fillings.all(filling => filling.conversion.problems.is_empty())
 }

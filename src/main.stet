@@ -6,15 +6,14 @@ import printf
 import system
 import ./job { Job }
 import ./message
-import ./new_catalog { Message }
-import ./po
+import ./new_catalog
 import ./report
 import ./rules
 import ./settings { Settings }
 import ./survey { Limits }
 import ./syntax { Syntax }
 import ./template { Template }
-import ./variety { Filling }
+import ./variety { FilledJob }
 
 // Converts gettext PO catalogs into JSON catalogs of ICU messages, and lists what it leaves out.
 data Options {
@@ -46,15 +45,9 @@ claim before io.save(path, contents, _) {
     (settings.template is some(template)
         and (is_saved_as_source(path, contents, options.out.path(), template)
           or is_saved_as_guide(path, contents, options.out.path(), template)))
-      or any job in jobs {
-        is_saved_as(path, contents, options.out.path(), job, job.conversion.approved + job.filled())
-          or is_saved_as(
-            path,
-            contents,
-            drafts_folder(options.out.path()),
-            job,
-            job.conversion.drafts,
-          )
+      or any filled in jobs {
+        is_saved_as_approved(path, contents, options.out.path(), filled)
+          or is_saved_as_drafts(path, contents, options.out.path(), filled.job)
       }
   }
 }
@@ -62,38 +55,29 @@ claim before io.save(path, contents, _) {
 // With a template, one call works in every language.
 claim before io.save(_, _, _) {
   any convert_all(_, settings) returned jobs {
-    settings.template is not some(template) or every job in jobs {
-      job.conversion.follows(template)
-        and every filled in job.filled() { template.describes(filled) }
-    }
+    settings.template is not some(template) or every filled in jobs { filled.follows(template) }
   }
 }
 
 // Nothing is filled unless that's asked for, and then never in place of a variety's own message.
 claim before io.save(_, _, _) {
   any convert_all(options, _) returned jobs {
-    every job in jobs {
-      only_adds(job) and (options.fill_varieties or job.fillings.size == 0)
+    every filled in jobs {
+      filled.only_adds() and (options.fill_varieties or filled.fillings.size == 0)
     }
-  }
-}
-
-spec fn only_adds(job: Job) -> Bool {
-  every filled in job.filled() {
-    every own in job.conversion.approved { filled.key != own.key }
   }
 }
 
 claim never uses files except [files.read, io.make_folders, io.save]
 
-spec fn is_saved_as(
-  path: Path,
-  contents: [u8],
-  folder: Path,
-  job: Job,
-  messages: [Message],
-) -> Bool {
-  path == catalog_path(folder, job) and new_catalog.is_file_of(contents, messages)
+spec fn is_saved_as_approved(path: Path, contents: [u8], out: Path, filled: FilledJob) -> Bool {
+  path == catalog_path(out, filled.job)
+    and new_catalog.is_file_of(contents, filled.job.conversion.approved + filled.added())
+}
+
+spec fn is_saved_as_drafts(path: Path, contents: [u8], out: Path, job: Job) -> Bool {
+  path == catalog_path(drafts_folder(out), job)
+    and new_catalog.is_file_of(contents, job.conversion.drafts)
 }
 
 spec fn is_saved_as_source(path: Path, contents: [u8], out: Path, template: Template) -> Bool {
@@ -136,52 +120,38 @@ fn read_template(file: cli.File, options: message.Options) -> Template {
   }
 }
 
-fn convert_all(options: Options, settings: Settings) -> List<Job> {
-  // Each catalog has a job, which was made from the bytes in its file. Filling changes no other
-  // part.
+fn convert_all(options: Options, settings: Settings) -> List<FilledJob> {
   claim if succeeds {
-    result.size == options.catalogs.size and every at, file in options.catalogs {
-      any io.read(path, _) returned bytes {
-        path == file.path() and any job.run(_, given, _) returned done {
-          given == bytes and identical(done, Job { ..result[at], fillings: [] })
-        }
-      }
+    any run_jobs(given, _) returned jobs {
+      identical(given, options) and variety.are_filled_from(result, jobs, settings)
     }
   }
 
   claim if succeeds
       and settings.template is some(template)
       and template.options == settings.options {
-    every job in result {
-      job.conversion.follows(template)
-        and every filled in job.filled() { template.describes(filled) }
-    }
+    every filled in result { filled.follows(template) }
   }
 
+  variety.fill_all(run_jobs(options, settings), settings) catch variety.Unfillable(e) {
+    fail Failure.bad_input("{e.file_name}: {e.reason}")
+  }
+}
+
+fn run_jobs(options: Options, settings: Settings) -> List<Job> {
+  // Each catalog has a job, which was made from the bytes in its file.
   claim if succeeds {
-    every job in result {
-      only_adds(job) and (settings.fills_varieties or job.fillings.size == 0)
-    }
-  }
-
-  // Each filling is made from the jobs as they were before any was filled.
-  claim if succeeds and settings.fills_varieties {
-    any unfilled: [Job] {
-      unfilled.size == result.size and every at, job in result {
-        identical(unfilled[at], Job { ..job, fillings: [] })
-          and variety.are_fillings_for(job.fillings, unfilled[at], unfilled, settings)
+    result.size == options.catalogs.size and every at, file in options.catalogs {
+      any io.read(path, _) returned bytes {
+        path == file.path() and any job.run(_, given, _) returned done {
+          given == bytes and identical(done, result[at])
+        }
       }
     }
   }
 
   var jobs = List<Job>()
   for file in options.catalogs {
-    invariant every job in jobs {
-      job.fillings.size == 0
-        and (not settings.fills_varieties
-          or every own in job.conversion.approved { po.approves(job.entries, own.key) })
-    }
-
     bytes = io.read(file.path()) catch e { fail Failure.bad_input("{e}") }
     next = job.run(file.text(), bytes, settings) catch e {
       fail Failure.bad_input("{file.text()}: {e.reason}")
@@ -197,45 +167,7 @@ fn convert_all(options: Options, settings: Settings) -> List<Job> {
     jobs.push(next)
   }
 
-  // So far, each job is just as it was made.
-  spec unfilled = jobs
-  prove unfilled.size == options.catalogs.size and every at, file in options.catalogs {
-    any io.read(path, _) returned bytes {
-      path == file.path() and any job.run(_, given, _) returned done {
-        given == bytes and identical(done, unfilled[at])
-      }
-    }
-  }
-
-  if settings.fills_varieties { fill_varieties(edit jobs, settings) }
   jobs
-}
-
-fn fill_varieties(edit jobs: List<Job>, settings: Settings) {
-  claim jobs.size == (old jobs).size and every at, job in jobs {
-    identical(job, Job { ..(old jobs)[at], fillings: job.fillings })
-  }
-
-  claim if succeeds {
-    every at, job in jobs {
-      variety.are_fillings_for(job.fillings, (old jobs)[at], old jobs, settings)
-        and every filling in job.fillings { filling.is_harmless_to((old jobs)[at], settings) }
-    }
-  }
-
-  var fillings = List<List<Filling>>()
-  for at, job in jobs {
-    invariant fillings.size == at and every done, made in fillings {
-      variety.are_fillings_for(made, jobs[done], jobs, settings)
-        and every filling in made { filling.is_harmless_to(jobs[done], settings) }
-    }
-
-    fillings.push(variety.fillings_for(job, jobs, settings) catch e {
-      fail Failure.bad_input("{job.file_name}: {e.reason}")
-    })
-  }
-
-  for at, made in take fillings { jobs[at].fillings = made }
 }
 
 fn drafts_folder(out: Path) -> Path { "{out}/drafts" }
@@ -257,11 +189,11 @@ spec fn is_no_input(output: Path, options: Options) -> Bool {
     and every catalog in options.catalogs { io.is_same_file(catalog.path(), output) returned false }
 }
 
-fn check_outputs(jobs: [Job], options: Options) {
+fn check_outputs(jobs: [FilledJob], options: Options) {
   claim if succeeds {
-    every job in jobs {
-      is_no_input(catalog_path(options.out.path(), job), options)
-        and is_no_input(catalog_path(drafts_folder(options.out.path()), job), options)
+    every filled in jobs {
+      is_no_input(catalog_path(options.out.path(), filled.job), options)
+        and is_no_input(catalog_path(drafts_folder(options.out.path()), filled.job), options)
     }
   }
 
@@ -270,9 +202,9 @@ fn check_outputs(jobs: [Job], options: Options) {
     fail Failure.bad_input("the drafts folder leads back to the folder for approved messages")
   }
 
-  for job in jobs {
-    check_output(catalog_path(out, job), options)
-    check_output(catalog_path(drafts_folder(out), job), options)
+  for filled in jobs {
+    check_output(catalog_path(out, filled.job), options)
+    check_output(catalog_path(drafts_folder(out), filled.job), options)
   }
 }
 
@@ -307,14 +239,14 @@ fn check_apart(input: cli.File, output: Path) {
 }
 
 // Each file is written even if it's empty, so that nothing from an earlier run is left in it.
-fn save_all(jobs: [Job], settings: Settings, options: Options) {
+fn save_all(jobs: [FilledJob], settings: Settings, options: Options) {
   claim if succeeds {
-    every job in jobs {
+    every filled in jobs {
       (any io.save(path, contents, _) returned _ {
-        is_saved_as(path, contents, options.out.path(), job, job.conversion.approved + job.filled())
+        is_saved_as_approved(path, contents, options.out.path(), filled)
       })
         and any io.save(path, contents, _) returned _ {
-          is_saved_as(path, contents, drafts_folder(options.out.path()), job, job.conversion.drafts)
+          is_saved_as_drafts(path, contents, options.out.path(), filled.job)
         }
     }
   }
@@ -343,8 +275,9 @@ fn save_all(jobs: [Job], settings: Settings, options: Options) {
     io.save(guide_path(out), template.guide_json())
   }
 
-  for job in jobs {
-    io.save(catalog_path(out, job), job.approved_json())
+  for filled in jobs {
+    job = filled.job
+    io.save(catalog_path(out, job), filled.approved_json())
     io.save(catalog_path(drafts_folder(out), job), new_catalog.to_json(job.conversion.drafts))
   }
 }
@@ -358,9 +291,9 @@ fn run(options: Options) -> Bool {
       })
         and result
           == ((settings.template is not some(template) or template.problems.size == 0)
-            and every job in jobs {
-              job.conversion.problems.size == 0
-                and every filling in job.fillings { filling.conversion.problems.size == 0 }
+            and every filled in jobs {
+              filled.job.conversion.problems.size == 0
+                and every filling in filled.fillings { filling.conversion.problems.size == 0 }
             })
     }
   }
@@ -369,10 +302,10 @@ fn run(options: Options) -> Bool {
   jobs = convert_all(options, settings)
   save_all(jobs, settings, options) catch io.Error(e) { fail Failure.write_failed("{e}") }
   if settings.template is some(template) { print_report(report.for_template(template)) }
-  for job in jobs { print_report(report.for_job(job, job.fillings)) }
+  for filled in jobs { print_report(report.for_job(filled.job, filled.fillings)) }
 
   (settings.template is not some(template) or template.problems.is_empty())
-    and jobs.all(job => job.is_complete())
+    and jobs.all(filled => filled.is_complete())
 }
 
 fn print_report(lines: [Text]) {

@@ -1,80 +1,74 @@
 // Fills the gaps in a variety's catalog, such as de_AT's, from its fallbacks, as gettext did.
+part variety_terms
+
 import ./conversion { Conversion }
 import ./job { Job }
 import ./language_code
+import ./new_catalog { Message }
 import ./po { Entry }
 import ./settings { Settings }
 import ./survey { Survey }
+import ./template { Template }
 
 // What a variety gets from the catalog with this name. There's only a survey if that includes a
 // plural message.
 pub data Filling { file_name: Text, survey: Survey?, conversion: Conversion }
 
-// There's a filling from each of the variety's fallbacks that's among the jobs, in their order.
-pub spec fn are_fillings_for(
-  fillings: [Filling],
-  variety: Job,
-  jobs: [Job],
-  settings: Settings,
-) -> Bool {
-  opaque
-  fallbacks = fallbacks_among(jobs, variety.code)
-  fillings.size == fallbacks.size and every at, made in fillings {
-    made.is_made_from(variety, fallbacks[..at], fallbacks[at], settings)
-  }
-}
+// A job, with what it gets from each of its fallbacks. Only a variety can have any.
+pub data FilledJob { job: Job, fillings: List<Filling> }
 
-// Each gap is filled or listed, and nothing else is. It's worded by the fallback's formula, for the
-// variety's conditions.
-spec fn Filling.is_made_from(
-  self,
-  variety: Job,
-  earlier: [read Job],
-  fallback: Job,
-  settings: Settings,
-) -> Bool {
-  opaque
-  gaps = gaps_among(variety, earlier, fallback)
-  @file_name == fallback.file_name
-    and @conversion.is_made_from(gaps, @survey, settings.options, settings.template)
-    and if @survey is some(survey) {
-      fallback.survey is some(own)
-        and survey.formula == own.formula
-        and survey.rules == settings.rules.for_code(variety.code)
-        and survey.limits == settings.limits
-    } else {
-      every entry in gaps {
-        entry.source_plural is none or entry.forms.all(form => form.size == 0)
-      }
+// A mistake in the conditions that this variety needs.
+pub data Unfillable { file_name: Text, reason: Text }
+
+// Nothing is filled unless the settings ask for it.
+pub fn fill_all(take jobs: List<Job>, settings: Settings) -> List<FilledJob> {
+  proved require not settings.fills_varieties or every job in jobs { job.is_fillable() }
+  claim if succeeds { are_filled_from(result, old jobs, settings) }
+
+  var all_fillings = List<List<Filling>>()
+  for at, job in jobs {
+    invariant all_fillings.size == at and every done, made in all_fillings {
+      are_fillings_if_asked(made, jobs[done], jobs, settings)
+        and every filling in made { filling.is_harmless_to(jobs[done], settings) }
     }
-}
 
-// It covers up none of the variety's approved translations, and needs no call but the guide's.
-pub spec fn Filling.is_harmless_to(self, variety: Job, settings: Settings) -> Bool {
-  (every filled in @conversion.approved { not po.approves(variety.entries, filled.key) })
-    and (settings.template is not some(template)
-      or template.options != settings.options
-      or @conversion.follows(template))
-}
+    fillings: List<Filling> = if settings.fills_varieties {
+      fillings_for(job, jobs, settings) catch e {
+        fail Unfillable { file_name: job.file_name, reason: e.reason }
+      }
+    } else {
+      []
+    }
 
-// Each filled message is one that the fallback translates, and that gettext found nowhere earlier.
-spec fn Filling.comes_first(self, earlier: [read Job], fallback: Job) -> Bool {
-  every filled in @conversion.approved {
-    po.approves(fallback.entries, filled.key)
-      and every tried in earlier { not po.approves(tried.entries, filled.key) }
+    all_fillings.push(fillings)
   }
+
+  var filled = List<FilledJob>()
+  for at, job in take jobs {
+    filled.push(FilledJob { job, fillings: replace(edit all_fillings[at], []) })
+  }
+
+  filled
 }
 
-spec fn gaps_among(variety: Job, earlier: [read Job], fallback: Job) -> [Entry] {
-  fallback.entries.filter(entry => {
-    fallback.conversion.approved.any(message => message.key == po.key_of(entry))
-      and not po.approves(variety.entries, po.key_of(entry))
-      and not earlier.any(tried => po.approves(tried.entries, po.key_of(entry)))
-  })
+// Returns the approved file, with the catalog's own messages and then any that were filled in.
+pub fn FilledJob.approved_json(self) -> Text {
+  claim new_catalog.is_file_of(result, @job.conversion.approved + @added())
+
+  if @fillings.is_empty() { return new_catalog.to_json(@job.conversion.approved) }
+  new_catalog.to_json(
+    @job.conversion.approved + @fillings.flat_map(filling => filling.conversion.approved)
+  )
+}
+
+// Nothing was left out, of its own catalog or of what was to be filled in.
+pub fn FilledJob.is_complete(self) -> Bool {
+  @job.conversion.problems.is_empty()
+    and @fillings.all(filling => filling.conversion.problems.is_empty())
 }
 
 // It's empty unless the job is for a variety that has a fallback among the jobs.
-pub fn fillings_for(variety: Job, jobs: [Job], settings: Settings) -> List<Filling> {
+fn fillings_for(variety: Job, jobs: [Job], settings: Settings) -> List<Filling> {
   claim if succeeds { are_fillings_for(result, variety, jobs, settings) }
   claim if succeeds {
     every filling in result { filling.is_harmless_to(variety, settings) }
@@ -158,18 +152,22 @@ fn gaps_in(variety: Job, earlier: [read Job], fallback: Job) -> List<Entry> {
     offered.add(message.key)
   }
 
-  add_approved_keys(edit translated, variety.entries)
+  add_approved_keys(edit translated, kept_entries(variety))
   for at, tried in earlier {
     invariant every key: Text {
       translated.has(key)
-        == (po.approves(variety.entries, key)
-          or earlier[..at].any(done => po.approves(done.entries, key)))
+        == (approves(variety, key) or earlier[..at].any(done => approves(done, key)))
     }
 
-    add_approved_keys(edit translated, tried.entries)
+    add_approved_keys(edit translated, kept_entries(tried))
   }
 
-  fallback.entries.filter(entry => offered.has(entry.key()) and not translated.has(entry.key()))
+  kept_entries(fallback)
+    .filter(entry => offered.has(entry.key()) and not translated.has(entry.key()))
+}
+
+fn kept_entries(job: Job) -> [Entry] {
+  job.entries else panic("a job keeps its entries if filling is asked for")
 }
 
 fn add_approved_keys(edit keys: Set<Text>, entries: [Entry]) {
