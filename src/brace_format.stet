@@ -46,7 +46,7 @@ fn parse_style(format: Str) -> Style? {
   is_grouped = format.starts_with(",")
   match format.trim_prefix(",") {
     "" | "s" if not is_grouped => :text
-    "" => :number(is_grouped)
+    "" => :unrounded(is_grouped)
     "d" => :integer(is_grouped)
     "f" => :decimal(6, is_grouped)
     rest => :decimal(try wording.parse_precision(try rest.strip_suffix("f")), is_grouped)

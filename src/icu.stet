@@ -29,7 +29,7 @@ spec fn pieces_of_parts(parts: [Part], place: Place) -> [Piece] {
 
 pub spec fn piece_of(placeholder: Placeholder, place: Place) -> Piece {
   if place == :in_plural(placeholder.argument)
-      and placeholder.style is :text | :character | :integer(_) | :number(_) {
+      and placeholder.style is :text | :character | :integer(_) | :unrounded(_) {
     return :count
   }
 
@@ -46,9 +46,9 @@ pub spec fn name_of(argument: Argument) -> [u8] {
 spec fn spelling_of(style: Style) -> [u8] {
   match style {
     :text | :character => []
-    :integer(true) | :number(true) => ", number, ::precision-unlimited"
+    :integer(true) | :unrounded(true) => ", number, ::precision-unlimited"
     :integer(false) => ", number, ::group-off"
-    :number(false) => ", number, ::precision-unlimited group-off"
+    :unrounded(false) => ", number, ::precision-unlimited group-off"
     :decimal(0, true) => ", number, ::precision-integer"
     :decimal(0, false) => ", number, ::precision-integer group-off"
     :decimal(places, true) => ", number, ::." + repeated_byte('0', places)
@@ -102,9 +102,9 @@ fn write_style(style: Style) -> Text {
 
   match style {
     :text | :character => ""
-    :integer(true) | :number(true) => ", number, ::precision-unlimited"
+    :integer(true) | :unrounded(true) => ", number, ::precision-unlimited"
     :integer(false) => ", number, ::group-off"
-    :number(false) => ", number, ::precision-unlimited group-off"
+    :unrounded(false) => ", number, ::precision-unlimited group-off"
     :decimal(places, is_grouped) => {
       precision = if places == 0 { "precision-integer" } else { "." + "0".repeat(places) }
       grouping = if is_grouped { "" } else { " group-off" }

@@ -114,7 +114,7 @@ spec fn keeps_to(message: [u8], source: Source, place: Place) -> Bool {
 
 spec fn knows_numbers(source: Source) -> Bool {
   every offered in source.offered {
-    offered.style is not :integer(_) | :number(_) or source.numbers.has(offered.argument)
+    offered.style is not :integer(_) | :unrounded(_) or source.numbers.has(offered.argument)
   }
 }
 
@@ -151,7 +151,7 @@ proof fn form_keeps_to(
 spec fn as_written(used: Placeholder, source: Source) -> Placeholder {
   if used.style is :text and source.numbers.has(used.argument) {
     is_whole = source.integers.has(used.argument)
-    Placeholder { ..used, style: if is_whole { :integer(false) } else { :number(false) } }
+    Placeholder { ..used, style: if is_whole { :integer(false) } else { :unrounded(false) } }
   } else {
     used
   }

@@ -50,7 +50,7 @@ pub fn source_of(entry: Entry, options: Options) -> Source {
       result.numbers.has(argument)
         == (result.integers.has(argument)
           or result.offered.any(
-            offered => offered.argument == argument and offered.style is :number(_)
+            offered => offered.argument == argument and offered.style is :unrounded(_)
           ))
     }
   }
@@ -84,7 +84,7 @@ fn source_in(syntax: Syntax, source: Text, source_plural: Text?, options: Option
   count_name: Name = if count is some(:named(name)) { name } else { free_count_name(offered) }
   var integers = shown_as(offered, style => style is :integer(_))
   if source_plural is not none { integers.push(:named(count_name)) }
-  numbers = integers + shown_as(offered, style => style is :number(_))
+  numbers = integers + shown_as(offered, style => style is :unrounded(_))
 
   Source { syntax, offered, numbers, integers, count, count_name }
 }
@@ -158,7 +158,7 @@ fn count_argument(singular: Wording, plural: Wording) -> Argument? {
 // A count is whole, so for it {n:,} is the same as {n:,d}.
 fn as_whole(take wording: Wording) -> Wording {
   for edit part in wording.parts {
-    if part.placeholder.style is :number(is_grouped) {
+    if part.placeholder.style is :unrounded(is_grouped) {
       part.placeholder.style = :integer(is_grouped)
     }
   }

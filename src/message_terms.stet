@@ -109,7 +109,7 @@ spec fn is_offered(used: Placeholder, source: Source) -> Bool {
 spec fn kind_of(style: Style) -> Style {
   match style {
     :text | :character => :text
-    :integer(_) | :number(_) => :number(false)
+    :integer(_) | :unrounded(_) => :unrounded(false)
     :decimal(_, _) => :decimal(0, false)
   }
 }

@@ -9,7 +9,7 @@ pub type Style =
   | text
   | character  // Given a number, it shows the character with that code.
   | integer(is_grouped: Bool)
-  | number(is_grouped: Bool)  // It may be a fraction, and shows all of its decimals.
+  | unrounded(is_grouped: Bool)  // It may be a fraction, and shows all of its decimals.
   | decimal(places: Places, is_grouped: Bool)
 
 // ICU's limit.
@@ -43,7 +43,7 @@ pub fn Wording.with_numbers(take self, numbers: [Argument], integers: [Argument]
     style: Style = if integers.has(part.placeholder.argument) {
       :integer(false)
     } else {
-      :number(false)
+      :unrounded(false)
     }
 
     result.parts[at]
@@ -57,7 +57,7 @@ pub fn Wording.with_numbers(take self, numbers: [Argument], integers: [Argument]
   for edit part in @parts {
     if part.placeholder.style is :text and numbers.has(part.placeholder.argument) {
       is_whole = integers.has(part.placeholder.argument)
-      part.placeholder.style = if is_whole { :integer(false) } else { :number(false) }
+      part.placeholder.style = if is_whole { :integer(false) } else { :unrounded(false) }
     }
   }
 
@@ -68,7 +68,7 @@ pub fn Wording.with_numbers(take self, numbers: [Argument], integers: [Argument]
 pub fn Placeholder.agrees_with(self, other: Placeholder) -> Bool {
   @argument == other.argument
     and (@style, other.style) is (:text | :character, :text | :character)
-      | (:integer(_) | :number(_), :integer(_) | :number(_))
+      | (:integer(_) | :unrounded(_), :integer(_) | :unrounded(_))
       | (:decimal(_, _), :decimal(_, _))
 }
 
