@@ -9,7 +9,7 @@ import ./po { Entry }
 import ./rules { Category }
 import ./survey { Survey, groups_add_up, pick_for }
 import ./syntax { Syntax }
-import ./wording { Argument, Name, Placeholder, Style, Unconvertible, Wording }
+import ./wording { Argument, Name, Part, Placeholder, Style, Unconvertible, Wording }
 
 pub data Options {
   unflagged: Syntax? = none,
@@ -31,7 +31,7 @@ pub fn convert_plain(entry: Entry, options: Options) -> Text {
     if is_call_for(call, entry, options) { answers_to(written, call) }
   } by {
     // The call was made from the same source, which doesn't depend on the forms.
-    prove knows_numbers(source) and is_call_from(call, source, entry.source_plural is not none)
+    prove is_call_from(call, source, entry.source_plural is not none)
   }
 
   written
@@ -60,7 +60,7 @@ pub fn convert_plural(entry: Entry, survey: Survey, options: Options) -> Text {
     if is_call_for(call, entry, options) { answers_to(written, call) }
   } by {
     // The call was made from the same source, which doesn't depend on the forms.
-    prove knows_numbers(source) and is_call_from(call, source, entry.source_plural is not none)
+    prove is_call_from(call, source, entry.source_plural is not none)
   }
 
   written
@@ -181,40 +181,41 @@ fn write_form(form: Str, source: Source, place: Place) -> Text {
   claim if succeeds { keeps_to(result, source, place) }
   claim succeeds == is_usable(form, source)
 
-  wording = parse(source.syntax, form)
-  for used in wording.placeholders() {
-    if not source.offered.any(placeholder => placeholder.agrees_with(used)) {
-      fail Unfaithful {
-        reason: "{used.argument.new_name()} in {json.quote(form)} matches no placeholder of the source text",
-      }
-    }
-
-    if used.style is :character and source.numbers.has(used.argument) {
-      fail Unfaithful {
-        reason: "{used.argument.new_name()} in {json.quote(form)} shows a number as a character, which has no equivalent",
-      }
-    }
-
-    if used.style is :text | :character
-        and not source.numbers.has(used.argument)
-        and is_decimal(used.argument, source.offered) {
-      fail Unfaithful {
-        reason: "{used.argument.new_name()} in {json.quote(form)} shows a decimal as text, which has no equivalent",
-      }
-    }
+  var wording = parse(source.syntax, form)
+  spec parsed = wording
+  for edit part in wording.parts {
+    part.placeholder.style = new_style(part.placeholder, form, source)
   }
 
-  spec parsed = wording
-  typed = wording.with_numbers(source.numbers, source.integers)
-  written = icu.write(typed, place)
-  proof form_keeps_to(written, parsed, typed, source, place)
+  written = icu.write(wording, place)
+  proof form_keeps_to(written, parsed, wording, source, place)
   written
 }
 
-fn is_decimal(argument: Argument, offered: [Placeholder]) -> Bool {
-  offered.any(
-    placeholder => placeholder.argument == argument and placeholder.style is :decimal(_, _)
-  )
+// %s shows 2027 as it is, but ICU's plain placeholder shows "2,027" if it's given a number. So one
+// whose value is known to be a number has to say so.
+fn new_style(used: Placeholder, form: Str, source: Source) -> Style {
+  claim succeeds == is_offered(used, source)
+  claim if succeeds { result == as_written(used, source).style }
+
+  if not source.offered.any(offered => offered.agrees_with(used)) {
+    fail misuse(used, form, "matches no placeholder of the source text")
+  }
+
+  if used.style is not :text | :character { return used.style }
+
+  match source.value_of(used.argument) {
+    :text => used.style
+    :decimal => fail misuse(used, form, "shows a decimal as text, which has no equivalent")
+    :integer | :unrounded if used.style is :character =>
+      fail misuse(used, form, "shows a number as a character, which has no equivalent")
+    :integer => :integer(false)
+    :unrounded => :unrounded(false)
+  }
+}
+
+fn misuse(used: Placeholder, form: Str, fault: Str) -> Unfaithful {
+  Unfaithful { reason: "{used.argument.new_name()} in {json.quote(form)} {fault}" }
 }
 
 fn explain(problem: TooManyExceptions, entry: Entry, survey: Survey) -> Text {

@@ -37,7 +37,7 @@ fn arguments_of(source: Source, place: Place) -> Map<Text, Kind> {
 }
 
 fn passed_as(argument: Argument, source: Source) -> Kind {
-  if source.numbers.has(argument) or is_decimal(argument, source.offered) { :number } else { :text }
+  if source.value_of(argument) is :text { :text } else { :number }
 }
 
 // ICU takes the count by the call's name, and no branch uses anything but the call's arguments.
@@ -106,15 +106,9 @@ spec fn lists(arguments: Map<Text, Kind>, argument: Argument, source: Source) ->
 // Whichever call is made from the source text, the message uses nothing else.
 spec fn keeps_to(message: [u8], source: Source, place: Place) -> Bool {
   every arguments: Map<Text, Kind> {
-    if knows_numbers(source) and lists_arguments(arguments, source, place) {
+    if lists_arguments(arguments, source, place) {
       uses_only(message, place is :in_plural(_), arguments)
     }
-  }
-}
-
-spec fn knows_numbers(source: Source) -> Bool {
-  every offered in source.offered {
-    offered.style is not :integer(_) | :unrounded(_) or source.numbers.has(offered.argument)
   }
 }
 
@@ -136,7 +130,7 @@ proof fn form_keeps_to(
   claim keeps_to(message, source, place)
 
   prove every arguments: Map<Text, Kind> {
-    if knows_numbers(source) and lists_arguments(arguments, source, place) {
+    if lists_arguments(arguments, source, place) {
       uses_only(message, place is :in_plural(_), arguments)
     }
   } by {
@@ -148,22 +142,13 @@ proof fn form_keeps_to(
   }
 }
 
-spec fn as_written(used: Placeholder, source: Source) -> Placeholder {
-  if used.style is :text and source.numbers.has(used.argument) {
-    is_whole = source.integers.has(used.argument)
-    Placeholder { ..used, style: if is_whole { :integer(false) } else { :unrounded(false) } }
-  } else {
-    used
-  }
-}
-
 proof fn placeholder_is_passed(
   used: Placeholder,
   source: Source,
   place: Place,
   arguments: Map<Text, Kind>,
 ) {
-  require knows_numbers(source) and lists_arguments(arguments, source, place)
+  require lists_arguments(arguments, source, place)
   require is_offered(used, source)
   claim is_passed(icu.piece_of(as_written(used, source), place), arguments)
 

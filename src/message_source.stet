@@ -6,12 +6,36 @@ pub data Source {
   syntax: Syntax,
   // The source text's placeholders, whose values are all that the app passes.
   offered: List<Placeholder>,
-  // The app has to pass these as numbers, and the integers among them as whole ones.
-  numbers: List<Argument>,
-  integers: List<Argument>,
   // The placeholder that shows a plural message's count, and the name that the count is passed by.
   count: Argument?,
   count_name: Name,
+}
+
+// What's known about a value that the app passes. All but text are numbers.
+type Value =
+  | text       // Nothing says that it's a number.
+  | integer    // It's the count, or the source text shows it as an integer.
+  | unrounded  // Otherwise, the source text shows it with all of its decimals.
+  | decimal    // Otherwise, the source text shows it with a fixed number of them.
+
+fn Source.value_of(self, argument: Argument) -> Value {
+  claim result == known_value(argument, self)
+
+  if @count == argument { return :integer }
+
+  var value = Value.text
+  for offered in @offered {
+    if offered.argument != argument { continue }
+
+    match offered.style {
+      :integer(_) => return :integer
+      :unrounded(_) => value = :unrounded
+      :decimal(_, _) => if value is :text { value = :decimal }
+      :text | :character => {}
+    }
+  }
+
+  value
 }
 
 pub fn source_of(entry: Entry, options: Options) -> Source {
@@ -34,25 +58,13 @@ pub fn source_of(entry: Entry, options: Options) -> Source {
       }
   }
 
-  // The integers are those that the source text shows as such, and the count.
+  // Only a plural message has a count, and no other placeholder has the count's name.
   claim if succeeds {
-    every argument: Argument {
-      result.integers.has(argument)
-        == (result.offered.any(
-          offered => offered.argument == argument and offered.style is :integer(_)
-        ) or (entry.source_plural is not none and argument == :named(result.count_name)))
-    }
-  }
-
-  // The numbers are the integers, and those that the source text shows with all of their decimals.
-  claim if succeeds {
-    every argument: Argument {
-      result.numbers.has(argument)
-        == (result.integers.has(argument)
-          or result.offered.any(
-            offered => offered.argument == argument and offered.style is :unrounded(_)
-          ))
-    }
+    (entry.source_plural is not none or result.count is none)
+      and (result.count is not some(:named(name)) or name == result.count_name)
+      and every offered in result.offered {
+        offered.argument != :named(result.count_name) or result.count == offered.argument
+      }
   }
 
   // It's only refused if its syntax is unknown, a source text can't be read, or two names clash.
@@ -75,18 +87,9 @@ fn source_in(syntax: Syntax, source: Text, source_plural: Text?, options: Option
   offered = offered_placeholders(singular, plural)
   check_names(offered)
 
-  count = if options.guess_count {
-    count_argument(as_whole(singular), as_whole(plural))
-  } else {
-    none
-  }
-
+  count = if options.guess_count { count_argument(singular, plural) } else { none }
   count_name: Name = if count is some(:named(name)) { name } else { free_count_name(offered) }
-  var integers = shown_as(offered, style => style is :integer(_))
-  if source_plural is not none { integers.push(:named(count_name)) }
-  numbers = integers + shown_as(offered, style => style is :unrounded(_))
-
-  Source { syntax, offered, numbers, integers, count, count_name }
+  Source { syntax, offered, count, count_name }
 }
 
 const usual_count_name = "count"
@@ -148,26 +151,21 @@ fn count_argument(singular: Wording, plural: Wording) -> Argument? {
   named_count = Argument.named(usual_count_name)
   if plural.parts.any(part => part.placeholder.argument == named_count) { return named_count }
 
-  [number] = plural.parts.filter(part => part.placeholder.style is :integer(_)) else return none
+  [candidate] = plural.parts.filter(part => part.placeholder.style is :integer(_) | :unrounded(_))
+    else return none
 
   // The count is followed by what it counts: "%d file" changes, where "Error in line %d" doesn't.
-  is_counting = not singular.parts.has(number) or (singular == plural and plural.parts.size == 1)
-  if is_counting { number.placeholder.argument } else { none }
+  is_repeated = singular.parts.any(part => shows_count_alike(part, candidate))
+  is_same_text =
+    singular.start == plural.start and singular.parts.size == 1 and plural.parts.size == 1
+  if not is_repeated or is_same_text { candidate.placeholder.argument } else { none }
 }
 
 // A count is whole, so for it {n:,} is the same as {n:,d}.
-fn as_whole(take wording: Wording) -> Wording {
-  for edit part in wording.parts {
-    if part.placeholder.style is :unrounded(is_grouped) {
-      part.placeholder.style = :integer(is_grouped)
-    }
-  }
-
-  wording
-}
-
-fn shown_as(offered: [Placeholder], is_wanted: fn(Style) -> Bool) -> List<Argument> {
-  offered
-    .filter(placeholder => is_wanted(placeholder.style))
-    .map(placeholder => placeholder.argument)
+fn shows_count_alike(one: Part, other: Part) -> Bool {
+  one.placeholder.argument == other.placeholder.argument
+    and one.text == other.text
+    and one.placeholder.style is :integer(is_grouped) | :unrounded(is_grouped)
+    and (other.placeholder.style == :integer(is_grouped)
+      or other.placeholder.style == :unrounded(is_grouped))
 }

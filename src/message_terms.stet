@@ -55,13 +55,48 @@ pub spec fn has_convertible_source(entry: Entry, options: Options) -> Bool {
 }
 
 spec fn shows_form(message: [u8], form: Text, source: Source, place: Place) -> Bool {
-  source.syntax.parse(form) returns parsed
-    and parsed.with_numbers(source.numbers, source.integers) returns _
-    and shows(
-      message,
-      place is :in_plural(_),
-      icu.pieces_of(parsed.with_numbers(source.numbers, source.integers), place),
-    )
+  source.syntax.parse(form) returns parsed and any written: Wording {
+    is_rewritten(written, parsed, source)
+      and shows(message, place is :in_plural(_), icu.pieces_of(written, place))
+  }
+}
+
+// It has the same text, and each placeholder in its place.
+spec fn is_rewritten(written: Wording, parsed: Wording, source: Source) -> Bool {
+  written.start == parsed.start
+    and written.parts.size == parsed.parts.size
+    and every at, part in parsed.parts {
+      written.parts[at] == Part { ..part, placeholder: as_written(part.placeholder, source) }
+    }
+}
+
+// A plain placeholder becomes an ungrouped number if its value is one, and any other stays as it
+// is.
+spec fn as_written(used: Placeholder, source: Source) -> Placeholder {
+  match (used.style, known_value(used.argument, source)) {
+    (:text, :integer) => Placeholder { ..used, style: :integer(false) }
+    (:text, :unrounded) => Placeholder { ..used, style: :unrounded(false) }
+    else => used
+  }
+}
+
+spec fn known_value(argument: Argument, source: Source) -> Value {
+  if source.count == argument
+      or source.offered.any(
+        offered => offered.argument == argument and offered.style is :integer(_)
+      ) {
+    :integer
+  } else if source.offered.any(
+    offered => offered.argument == argument and offered.style is :unrounded(_)
+  ) {
+    :unrounded
+  } else if source.offered.any(
+    offered => offered.argument == argument and offered.style is :decimal(_, _)
+  ) {
+    :decimal
+  } else {
+    :text
+  }
 }
 
 // There's no reason to leave the entry out. `survey` is only used for a plural one.
@@ -98,18 +133,14 @@ spec fn is_offered(used: Placeholder, source: Source) -> Bool {
   (any offered in source.offered {
     offered.argument == used.argument and kind_of(offered.style) == kind_of(used.style)
   })
-    and (used.style is not :character or not source.numbers.has(used.argument))
-    and (used.style is not :text | :character
-      or source.numbers.has(used.argument)
-      or every offered in source.offered {
-        offered.argument != used.argument or offered.style is not :decimal(_, _)
-      })
+    and (used.style is not :character or known_value(used.argument, source) is :text)
+    and (used.style is not :text or known_value(used.argument, source) is not :decimal)
 }
 
 spec fn kind_of(style: Style) -> Style {
   match style {
     :text | :character => :text
-    :integer(_) | :unrounded(_) => :unrounded(false)
+    :integer(_) | :unrounded(_) => :integer(false)
     :decimal(_, _) => :decimal(0, false)
   }
 }

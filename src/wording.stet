@@ -35,35 +35,6 @@ pub fn Wording.add_placeholder(edit self, take argument: Argument, style: Style)
 
 pub fn Wording.placeholders(self) -> List<Placeholder> { @parts.map(part => part.placeholder) }
 
-// %s shows 2027 as it is, but ICU's plain placeholder shows "2,027" if it's given a number. So one
-// whose value is known to be a number has to say so. `integers` are the numbers that must be whole.
-pub fn Wording.with_numbers(take self, numbers: [Argument], integers: [Argument]) -> Wording {
-  claim result.start == old @start and result.parts.size == old @parts.size
-  claim every at, part in old @parts {
-    style: Style = if integers.has(part.placeholder.argument) {
-      :integer(false)
-    } else {
-      :unrounded(false)
-    }
-
-    result.parts[at]
-      == if part.placeholder.style is :text and numbers.has(part.placeholder.argument) {
-        Part { ..part, placeholder: Placeholder { ..part.placeholder, style } }
-      } else {
-        part
-      }
-  }
-
-  for edit part in @parts {
-    if part.placeholder.style is :text and numbers.has(part.placeholder.argument) {
-      is_whole = integers.has(part.placeholder.argument)
-      part.placeholder.style = if is_whole { :integer(false) } else { :unrounded(false) }
-    }
-  }
-
-  self
-}
-
 // Whether both show the same value as the same type, though perhaps with another precision.
 pub fn Placeholder.agrees_with(self, other: Placeholder) -> Bool {
   @argument == other.argument
