@@ -42,13 +42,7 @@ Options is cli.Cli {
 // Source text and the guide only go to their own two files.
 claim before io.save(path, contents, _) {
   any convert_all(options, settings) returned jobs {
-    (settings.template is some(template)
-        and (is_saved_as_source(path, contents, options.out.path(), template)
-          or is_saved_as_guide(path, contents, options.out.path(), template)))
-      or any filled in jobs {
-        is_saved_as_approved(path, contents, options.out.path(), filled)
-          or is_saved_as_drafts(path, contents, options.out.path(), filled.job)
-      }
+    is_output(path, contents, options.out.path(), jobs, settings)
   }
 }
 
@@ -69,6 +63,22 @@ claim before io.save(_, _, _) {
 }
 
 claim never uses files except [files.read, io.make_folders, io.save]
+
+spec fn is_output(
+  path: Path,
+  contents: [u8],
+  out: Path,
+  jobs: [FilledJob],
+  settings: Settings,
+) -> Bool {
+  (settings.template is some(template)
+      and (is_saved_as_source(path, contents, out, template)
+        or is_saved_as_guide(path, contents, out, template)))
+    or any filled in jobs {
+      is_saved_as_approved(path, contents, out, filled)
+        or is_saved_as_drafts(path, contents, out, filled.job)
+    }
+}
 
 spec fn is_saved_as_approved(path: Path, contents: [u8], out: Path, filled: FilledJob) -> Bool {
   path == catalog_path(out, filled.job)
@@ -124,6 +134,12 @@ fn convert_all(options: Options, settings: Settings) -> List<FilledJob> {
   claim if succeeds {
     any run_jobs(given, _) returned jobs {
       identical(given, options) and variety.are_filled_from(result, jobs, settings)
+    }
+  }
+
+  claim if succeeds {
+    every filled in result {
+      filled.only_adds() and (settings.fills_varieties or filled.fillings.size == 0)
     }
   }
 
@@ -258,6 +274,10 @@ fn save_all(jobs: [FilledJob], settings: Settings, options: Options) {
       and any io.save(path, contents, _) returned _ {
         is_saved_as_guide(path, contents, options.out.path(), template)
       }
+  }
+
+  claim before io.save(path, contents, _) {
+    is_output(path, contents, options.out.path(), jobs, settings)
   }
 
   // Each output has been found not to be any of the inputs.
