@@ -25,13 +25,11 @@ fn Source.value_of(self, argument: Argument) -> Value {
 
   var value = Value.text
   for offered in @offered {
-    if offered.argument != argument { continue }
-
     match offered.style {
-      :integer(_) => return :integer
-      :unrounded(_) => value = :unrounded
-      :decimal(_, _) => if value is :text { value = :decimal }
-      :text | :character => {}
+      :integer(_) if offered.argument == argument => return :integer
+      :unrounded(_) if offered.argument == argument => value = :unrounded
+      :decimal(_, _) if offered.argument == argument and value is :text => value = :decimal
+      else => {}
     }
   }
 
