@@ -16,7 +16,12 @@ from pathlib import Path
 
 HERE = Path(__file__).resolve().parent
 RULES = {**json.loads((HERE.parent / "examples" / "plurals.json").read_bytes()), "de": {"one": "i = 1 and v = 0"}}
-COUNTS = [*range(125), 211, 999, 1000, 1001, 20_002, 100_000]
+# This is far enough past 100 to try the rules for n % 100, with the teens and the counts after them.
+SHORT_MAX_COUNT = 124
+SHORT_RANGE = range(SHORT_MAX_COUNT + 1)
+COUNTS = [*SHORT_RANGE, 211, 999, 1000, 1001, 20_002, 100_000]
+# Checks just the short range, and allows so many exceptions that no message is listed for them.
+LENIENT = ["--max-count", str(SHORT_MAX_COUNT), "--max-exceptions", str(SHORT_MAX_COUNT)]
 FORMULAS = [
     (1, "0"),
     (2, "n != 1"),
@@ -156,6 +161,34 @@ def format_with_icu(language, requests):
     return answer.stdout.decode().split("\0")[:-1]
 
 
+@dataclass
+class Showing:
+    """A converted message, the values that it's called with, and what the old system showed."""
+    message: str
+    values: dict
+    before: str
+
+
+def check_with_icu(language, showings, about):
+    """ICU has to show each as it was before. `about` helps to find a case that fails."""
+    requests = [(showing.message, showing.values) for showing in showings]
+    for showing, after in zip(showings, format_with_icu(language, requests), strict=True):
+        # The decimal sign follows the language, and SIZE is the only fraction that's shown in any but English.
+        if language != "en":
+            after = after.replace("1234,50", "1234.50")
+        assert after == showing.before, (language, about, showing, after)
+
+
+def convert(*arguments, rules="rules.json", check=True):
+    """Runs the program into the folder new. With `check`, it has to leave nothing out."""
+    command = [os.environ["PROGRAM"], *arguments, "--rules", rules, "--out", "new"]
+    return subprocess.run(command, stdout=subprocess.PIPE, encoding="utf-8", check=check)
+
+
+def saved(name):
+    return json.loads(Path(f"new/{name}.json").read_bytes())
+
+
 def quoted(text):
     return json.dumps(text, ensure_ascii=False)
 
@@ -169,7 +202,8 @@ def random_form(call):
     return "".join(pieces) + "."
 
 
-def write_catalog(language, form_count, formula):
+def write_catalog(language, form_count, formula, is_outdated=False):
+    """Draws old.po, and returns its messages. An outdated one has other flags and plural source texts than the app."""
     header = (f"Language: {language}\nContent-Type: text/plain; charset=UTF-8\n"
               f"Plural-Forms: nplurals={form_count}; plural={formula};\n")
     lines, messages = [f'msgid ""\nmsgstr {quoted(header)}'], []
@@ -178,11 +212,12 @@ def write_catalog(language, form_count, formula):
         for context in [None, "", "menu"]:
             is_plural = random.random() < 0.75
             source = f"{index} {call.singular if is_plural else call.plural}"
-            lines.append(f"#, {call.syntax.flag}" + (", fuzzy" if random.random() < 0.2 else ""))
+            flag, plural = ("qt-format", "old") if is_outdated else (call.syntax.flag, f"{index} {call.plural}")
+            lines.append(f"#, {flag}" + (", fuzzy" if random.random() < 0.2 else ""))
             lines += [f"msgctxt {quoted(context)}"] * (context is not None) + [f"msgid {quoted(source)}"]
             if is_plural:
                 wordings = [random_form(call) for _ in range(random.randint(1, 2 * form_count))]
-                lines.append(f"msgid_plural {quoted(f'{index} {call.plural}')}")
+                lines.append(f"msgid_plural {quoted(plural)}")
                 lines += [f"msgstr[{form}] {quoted(random.choice(wordings))}" for form in range(form_count)]
             else:
                 lines.append(f"msgstr {quoted(random_form(call))}")
@@ -200,17 +235,15 @@ def load_with_gettext(*options):
 def compare(language, form_count, formula, guesses_count):
     """Returns how many messages were converted, and how many were listed."""
     messages = write_catalog(language, form_count, formula)
-    command = [os.environ["PROGRAM"], "old.po", "--rules", "rules.json", "--out", "new", "--max-count", "100000"]
-    run = subprocess.run(command + ["--guess-count"] * guesses_count, stdout=subprocess.PIPE)
-    approved = json.loads(Path(f"new/{language}.json").read_bytes())
-    drafts = json.loads(Path(f"new/drafts/{language}.json").read_bytes())
+    run = convert("old.po", "--max-count", str(max(COUNTS)), *["--guess-count"] * guesses_count, check=False)
+    approved, drafts = saved(language), saved(f"drafts/{language}")
     left_out = r'left out (?:draft )?"(.*?)"(?: \(context "(.*?)"\))?: category \w+ would need'
-    listed = [Message(None, found[2], found[1], True).key for found in re.finditer(left_out, run.stdout.decode())]
+    listed = [Message(None, found[2], found[1], True).key for found in re.finditer(left_out, run.stdout)]
     assert sorted([*approved, *drafts, *listed]) == sorted(message.key for message in messages)
     assert run.returncode == (1 if listed else 0)
 
     shipped, old = load_with_gettext(), load_with_gettext("--use-fuzzy")
-    requests, expected = [], []
+    showings = []
     for message in messages:
         if message.key in listed:
             continue
@@ -219,41 +252,31 @@ def compare(language, form_count, formula, guesses_count):
         has_hash = message.is_plural and call.becomes_hash is not None and guesses_count
         # The # that --guess-count writes has thousands separators, which the old number didn't.
         for count in [n for n in COUNTS if not has_hash or n < 1000] if message.is_plural else [5]:
-            requests.append((converted, call.new_values(count, has_hash)))
-            expected.append(call.show_old(message.look_up(old, count), count))
+            before = call.show_old(message.look_up(old, count), count)
+            showings.append(Showing(converted, call.new_values(count, has_hash), before))
 
-    for request, before, after in zip(requests, expected, format_with_icu(language, requests), strict=True):
-        # The decimal sign follows the language.
-        assert after.replace("1234,50", "1234.50") == before, (language, formula, request, before, after)
+    check_with_icu(language, showings, formula)
     return len(approved) + len(drafts), len(listed)
 
 
 def write_template(messages):
-    """Makes each message's template entry, and leaves the catalog with other flags and plural source texts."""
     lines = []
     for message in messages:
         lines.append(f"#, {message.call.syntax.flag}")
         lines += [f"msgctxt {quoted(message.context)}"] * (message.context is not None) + [f"msgid {quoted(message.source)}"]
         lines += [f"msgid_plural {quoted(message.call.plural)}", 'msgstr[0] ""'] if message.is_plural else ['msgstr ""']
     Path("app.pot").write_text("\n".join(lines) + "\n", encoding="utf-8")
-    outdated = re.sub(r"(?m)^#, [\w-]+", "#, qt-format", Path("old.po").read_text(encoding="utf-8"))
-    Path("old.po").write_text(re.sub(r"(?m)^msgid_plural .*", 'msgid_plural "old"', outdated), encoding="utf-8")
 
 
 def compare_with_template(language, form_count, formula, guesses_count):
     """Shows each source message and translation with just the values that the guide asks for."""
-    messages = write_catalog(language, form_count, formula)
+    messages = write_catalog(language, form_count, formula, is_outdated=True)
     write_template(messages)
-    command = [os.environ["PROGRAM"], "old.po", "--rules", "rules.json", "--out", "new", "--template", "app.pot"]
-    options = ["--max-count", "124", "--max-exceptions", "124"] + ["--guess-count"] * guesses_count
-    subprocess.run(command + options, stdout=subprocess.DEVNULL, check=True)
-    sources, guides, approved, drafts = (
-        json.loads(Path(f"new/{name}.json").read_bytes())
-        for name in ["source/messages", "source/guide", language, f"drafts/{language}"]
-    )
+    convert("old.po", "--template", "app.pot", *LENIENT, *["--guess-count"] * guesses_count)
+    sources, guides, approved, drafts = map(saved, ["source/messages", "source/guide", language, f"drafts/{language}"])
 
     old, untranslated = load_with_gettext("--use-fuzzy"), gettext.NullTranslations()
-    requests, expected = [], []
+    showings = []
     for message in messages:
         call, guide = message.call, guides[message.key]
         for count in [n for n in COUNTS if not guesses_count or n < 1000] if message.is_plural else [5]:
@@ -261,16 +284,14 @@ def compare_with_template(language, form_count, formula, guesses_count):
             passed = {name: str(values[name]) if kind == "text" else values[name] for name, kind in guide["arguments"].items()}
             if guide["count"] is not None:
                 passed[guide["count"]] = count
-            requests.append((sources[message.key], passed))
             source = untranslated.ngettext(message.source, call.plural, count) if message.is_plural else message.source
-            expected.append(call.show_old(source, count))
+            showings.append(Showing(sources[message.key], passed, call.show_old(source, count)))
             # A source message is right beyond the checked range too.
-            if count <= 124:
-                requests.append((approved.get(message.key) or drafts[message.key], passed))
-                expected.append(call.show_old(message.look_up(old, count), count))
+            if count in SHORT_RANGE:
+                before = call.show_old(message.look_up(old, count), count)
+                showings.append(Showing(approved.get(message.key) or drafts[message.key], passed, before))
 
-    for request, before, after in zip(requests, expected, format_with_icu(language, requests), strict=True):
-        assert after.replace("1234,50", "1234.50") == before, (language, formula, request, before, after)
+    check_with_icu(language, showings, formula)
 
 
 def compare_with_variety(variety, formulas):
@@ -288,20 +309,17 @@ def compare_with_variety(variety, formulas):
         os.renames("old.mo", f"{folder}/{code}/LC_MESSAGES/app.mo")
 
     old = gettext.translation("app", folder, [variety])
-    command = [os.environ["PROGRAM"], *(f"{code}.po" for code in formulas), "--rules", "pt.json", "--out", "new"]
-    options = ["--fill-varieties", "--max-count", "124", "--max-exceptions", "124"]
-    subprocess.run(command + options, stdout=subprocess.DEVNULL, check=True)
-    approved = json.loads(Path(f"new/{variety}.json").read_bytes())
+    convert(*(f"{code}.po" for code in formulas), "--fill-varieties", *LENIENT, rules="pt.json")
+    approved = saved(variety)
     assert approved.keys() == messages.keys(), (variety, [*formulas])
 
-    requests, expected = [], []
+    showings = []
     for key, message in messages.items():
-        for count in range(125) if message.is_plural else [5]:
-            requests.append((approved[key], message.call.new_values(count, False)))
-            expected.append(message.call.show_old(message.look_up(old, count), count))
+        for count in SHORT_RANGE if message.is_plural else [5]:
+            before = message.call.show_old(message.look_up(old, count), count)
+            showings.append(Showing(approved[key], message.call.new_values(count, False), before))
 
-    for request, before, after in zip(requests, expected, format_with_icu("pt_PT", requests), strict=True):
-        assert after.replace("1234,50", "1234.50") == before, (formulas, request, before, after)
+    check_with_icu("pt_PT", showings, formulas)
 
 
 def compare_number_styles():
@@ -309,12 +327,11 @@ def compare_number_styles():
     numbers = [0, -7, 1_234_567, 1234.56, -0.123456789]
     styles = [f"{{x:{comma}{rest}}}" for comma in ["", ","] for rest in ["", "d", "f", ".0f", ".2f"] if comma + rest]
     Path("old.po").write_text("".join(f'#, {Brace.flag}\nmsgid "{style}" msgstr "{style}"\n' for style in styles))
-    subprocess.run([os.environ["PROGRAM"], "old.po", "--rules", "rules.json", "--out", "new", "--language", "en"], check=True)
-    converted = json.loads(Path("new/en.json").read_bytes())
+    convert("old.po", "--language", "en")
+    converted = saved("en")
     for style in styles:
         values = [number for number in numbers if isinstance(number, int) or "d" not in style]
-        after = format_with_icu("en", [(converted[style], {"x": value}) for value in values])
-        assert after == [style.format(x=value) for value in values], (style, after)
+        check_with_icu("en", [Showing(converted[style], {"x": value}, style.format(x=value)) for value in values], style)
 
 
 def compare_shared_value(syntax, name, takes):
@@ -328,11 +345,10 @@ def compare_shared_value(syntax, name, takes):
         f'#, {syntax.flag}\nmsgctxt "{index}" msgid "{" ".join(source)}" msgstr "{form}"\n'
         for index, (source, form) in enumerate(pairs)
     ))
-    command = [os.environ["PROGRAM"], "old.po", "--rules", "rules.json", "--out", "new", "--language", "en"]
-    report = subprocess.run(command, stdout=subprocess.PIPE, text=True).stdout
-    converted = json.loads(Path("new/en.json").read_bytes())
+    report = convert("old.po", "--language", "en", check=False).stdout
+    converted = saved("en")
 
-    requests, expected = [], []
+    showings = []
     for index, (source, form) in enumerate(pairs):
         message = converted.get(f"{index}\x04{' '.join(source)}")
         assert (message is None) == (f'(context "{index}")' in report), (source, form)
@@ -341,11 +357,9 @@ def compare_shared_value(syntax, name, takes):
             if all(value in takes[placeholder] for placeholder in source):
                 before = syntax.fill(form, [value], {name: value})
                 # README.md has the app pass text for a plain placeholder, as the old formatting showed it.
-                requests.append((message, {name: value if ", number" in message else before}))
-                expected.append((before, source, form))
+                showings.append(Showing(message, {name: value if ", number" in message else before}, before))
 
-    for request, (before, *texts), after in zip(requests, expected, format_with_icu("en", requests), strict=True):
-        assert after == before, (texts, request, before, after)
+    check_with_icu("en", showings, syntax.flag)
 
 
 build_formatter()
