@@ -154,8 +154,8 @@ fills the gap. Each fallback in the run gets its own lines, in that order.
 Most of these are things that replural can't see, so its report won't warn you of them.
 
 ### Running it again
-- **A later run replaces a language's files, and never merges them.** So give each of an app's
-  catalogs for one language its own `--out`.
+- **A later run replaces a language's files, and never merges them.** Two catalogs for one language
+  are refused in one run, so give each its own `--out`.
 - A variety is only filled from catalogs in the same run. If you convert de_AT again without de, its
   filled file is replaced by an unfilled one.
 - Rerunning some languages with other options, such as `--guess-count`, can change the guide. The
