@@ -20,7 +20,7 @@ pub data Job {
   entries: List<Entry>?,
 }
 
-// Its entries were kept, and show that each of its approved messages is approved.
+// Its entries were kept, and each of its approved messages has an approved translation among them.
 pub spec fn Job.is_fillable(self) -> Bool {
   @entries is some(entries)
     and every approved in @conversion.approved { po.approves(entries, approved.key) }

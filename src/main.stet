@@ -138,15 +138,7 @@ fn convert_all(options: Options, settings: Settings) -> List<FilledJob> {
   }
 
   claim if succeeds {
-    every filled in result {
-      filled.only_adds() and (settings.fills_varieties or filled.fillings.size == 0)
-    }
-  }
-
-  claim if succeeds
-      and settings.template is some(template)
-      and template.options == settings.options {
-    every filled in result { filled.follows(template) }
+    every filled in result { filled.is_as_asked(settings) }
   }
 
   variety.fill_all(run_jobs(options, settings), settings) catch variety.Unfillable(e) {
@@ -164,6 +156,12 @@ fn run_jobs(options: Options, settings: Settings) -> List<Job> {
         }
       }
     }
+  }
+
+  claim if succeeds
+      and settings.template is some(template)
+      and template.options == settings.options {
+    every job in result { job.conversion.follows(template) }
   }
 
   var jobs = List<Job>()

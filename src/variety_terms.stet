@@ -28,6 +28,15 @@ pub spec fn FilledJob.follows(self, template: Template) -> Bool {
   @job.conversion.follows(template) and every added in @added() { template.describes(added) }
 }
 
+// It's only filled if that was asked for, loses nothing by that, and follows any template.
+pub spec fn FilledJob.is_as_asked(self, settings: Settings) -> Bool {
+  (settings.fills_varieties or @fillings.size == 0)
+    and @only_adds()
+    and (settings.template is not some(template)
+      or template.options != settings.options
+      or @follows(template))
+}
+
 spec fn are_fillings_if_asked(
   fillings: [Filling],
   variety: Job,
